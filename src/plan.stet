@@ -1,0 +1,27 @@
+// What the electrician tells us about his boat.
+
+// A position in Plan.boxes.
+pub type BoxId = Size
+
+pub type Meters = Decimal(2)
+pub type Length = Meters where 0 < it <= 10_000
+
+// The conductors of a cable. The protective one is never counted among the working ones.
+pub data Cores { working: Size, has_protective: Bool }
+
+// Prints the cores as they're written in a plan, as in "3+E".
+pub fn Cores.label(self) -> Text {
+  if @has_protective { "{@working}+E" } else { "{@working}" }
+}
+
+// `cores` is none for a route whose cable hasn't been chosen yet.
+pub data Cable { name: Text, from: BoxId, to: BoxId, cores: Cores?, length: Length? }
+
+pub data Switch { name: Text, box: BoxId }
+
+// A lamp has a fitting in each of its boxes. It owns its switches, so none can work another lamp.
+pub data Lamp { name: Text, boxes: List<BoxId>, switches: List<Switch> }
+
+pub data Supply { box: BoxId, is_earthed: Bool }
+
+pub data Plan { boxes: List<Text>, supply: Supply, cables: List<Cable>, lamps: List<Lamp> }

@@ -1,0 +1,202 @@
+// Reads a plan from its text. README.md describes the format.
+import graph
+import unicode
+import ./plan { BoxId, Cable, Cores, Lamp, Length, Meters, Plan, Supply, Switch }
+
+// `line` is none if the mistake is something that the whole plan lacks.
+pub data Mistake { line: Int?, message: Text }
+
+table Keyword | form: Str {
+  box         | "box NAME..."
+  supply      | "supply in BOX [unearthed]"
+  cable       | "cable NAME from BOX to BOX [cores N+E] [length METERS]"
+  switch      | "switch NAME in BOX"
+  lamp        | "lamp NAME in BOX... by SWITCH..."
+}
+
+// A line of the plan, with the words that follow its keyword.
+type Line { number: Int, keyword: Keyword, words: List<Str> }
+
+fn Line.mistake(self, message: Str) -> Mistake { Mistake { line: @number, message } }
+
+fn Line.malformed(self) -> Mistake { @mistake("expected: {@keyword.form}") }
+
+fn split_lines(text: Str) -> List<Line> {
+  var lines = List<Line>()
+  for index, line in text.trim_prefix("\u{feff}").lines() {
+    words = unicode.words(line.cut('#').0)
+    first = words.first() else continue
+    number = index + 1
+    if words.any(word => word.char_list().any(c => c.is_unsafe_to_print())) {
+      fail Mistake { line: number, message: "the line has a control character" }
+    }
+
+    keyword = Keyword.from_name(first) else {
+      known = Keyword.all.map(keyword => keyword.name).join(", ")
+      fail Mistake { line: number, message: "a line begins with one of {known}, and not '{first}'" }
+    }
+
+    lines.push(Line { number, keyword, words: copy words[1..] })
+  }
+
+  lines
+}
+
+// The names of one kind of thing, each with its position in the plan.
+type Names { kind: Keyword, positions: Map<Text, Size> = Map() }
+
+fn Names.declare(edit self, name: Str, line: Line) {
+  if @positions.has(name) {
+    fail line.mistake("there's already a {@kind.name} named '{name}'")
+  }
+
+  @positions[name] = @positions.size
+}
+
+fn Names.find(self, name: Str, line: Line) -> Size {
+  @positions.get(name) else fail line.mistake("there's no {@kind.name} named '{name}'")
+}
+
+pub fn read(text: Str) -> Plan {
+  lines = split_lines(text)
+  boxes = read_boxes(lines)
+  cables = read_cables(lines, boxes)
+  supply = read_supply(lines, boxes)
+
+  routes = graph.Network.undirected(
+    boxes.positions.size,
+    cables.map(cable => (cable.from, cable.to)),
+  ) else panic("a cable's boxes were looked up")
+  site = Site { boxes, is_supplied: routes.graph.reached([supply.box]) }
+  Plan { boxes: boxes.positions.keys(), supply, cables, lamps: read_lamps(lines, site) }
+}
+
+fn read_boxes(lines: [Line]) -> Names {
+  var boxes = Names { kind: :box }
+  for line in lines.filter(line => line.keyword == :box) {
+    if line.words.is_empty() { fail line.malformed() }
+    for name in line.words { boxes.declare(name, line) }
+  }
+
+  boxes
+}
+
+fn read_supply(lines: [Line], boxes: Names) -> Supply {
+  supplies = lines.filter(line => line.keyword == :supply)
+  line = supplies.first() else fail Mistake { line: none, message: "the plan has no supply" }
+  if supplies.get(1) is some(second) { fail second.mistake("the plan already has a supply") }
+  match line.words {
+    ["in", box] => Supply { box: boxes.find(box, line), is_earthed: true }
+    ["in", box, "unearthed"] => Supply { box: boxes.find(box, line), is_earthed: false }
+    else => fail line.malformed()
+  }
+}
+
+fn read_cables(lines: [Line], boxes: Names) -> List<Cable> {
+  var names = Names { kind: :cable }, cables = List<Cable>()
+  for line in lines.filter(line => line.keyword == :cable) {
+    cable = read_cable(line, boxes)
+    names.declare(cable.name, line)
+    cables.push(cable)
+  }
+
+  cables
+}
+
+fn read_cable(line: Line, boxes: Names) -> Cable {
+  [name, "from", from_name, "to", to_name, ..] = line.words else fail line.malformed()
+  from = boxes.find(from_name, line)
+  to = boxes.find(to_name, line)
+  if from == to { fail line.mistake("a cable has to join two different boxes") }
+
+  var cable = Cable { name, from, to, cores: none, length: none }
+  for option in line.words[5..].chunks(2) {
+    match option {
+      ["cores", word] if cable.cores is none => {
+        cable.cores = parse_cores(word)
+          else fail line.mistake("write cores as 2+E, or as 2 if none of them is protective")
+      }
+      ["length", word] if cable.length is none => {
+        cable.length = parse_length(word)
+          else fail line.mistake("a length is from 0.01 to 10000 meters, as in 2.5")
+      }
+      else => fail line.malformed()
+    }
+  }
+
+  cable
+}
+
+fn parse_cores(word: Str) -> Cores? {
+  digits = word.strip_suffix("+E") else word.strip_suffix("+e")
+  working = try Size.of(try (digits else word).parse_digits(10))
+  Cores { working, has_protective: digits is not none }
+}
+
+fn parse_length(word: Str) -> Length? { Length.of(try Meters.read(word)) }
+
+// The boxes, and whether cables lead to each from the supply.
+type Site { boxes: Names, is_supplied: List<Bool> }
+
+fn Site.find_supplied(self, name: Str, line: Line) -> BoxId {
+  box = @boxes.find(name, line)
+  if not @is_supplied[box] {
+    fail line.mistake("no cables lead from the supply to '{name}'")
+  }
+
+  box
+}
+
+fn read_switch(line: Line, site: Site) -> Switch {
+  [name, "in", box] = line.words else fail line.malformed()
+  Switch { name, box: site.find_supplied(box, line) }
+}
+
+fn read_lamps(lines: [Line], site: Site) -> List<Lamp> {
+  switch_lines = lines.filter(line => line.keyword == :switch)
+  var switch_names = Names { kind: :switch }, switches = List<Switch>()
+  for line in switch_lines {
+    switch = read_switch(line, site)
+    switch_names.declare(switch.name, line)
+    switches.push(switch)
+  }
+
+  var lamp_names = Names { kind: :lamp }, lamps = List<Lamp>(), lamp_of = Map<Text, Text>()
+  for line in lines.filter(line => line.keyword == :lamp) {
+    lamp = read_lamp(line, site, switch_names, switches)
+    lamp_names.declare(lamp.name, line)
+    for switch in lamp.switches {
+      if lamp_of.get(switch.name) is some(other) {
+        fail line.mistake("the switch '{switch.name}' already works the lamp '{other}'")
+      }
+
+      lamp_of[switch.name] = lamp.name
+    }
+
+    lamps.push(lamp)
+  }
+
+  if switches.find_where(switch => not lamp_of.has(switch.name)) is some(idle) {
+    fail switch_lines[idle].mistake("the switch '{switches[idle].name}' works no lamp")
+  }
+
+  if lamps.is_empty() { fail Mistake { line: none, message: "the plan has no lamp" } }
+  lamps
+}
+
+fn read_lamp(line: Line, site: Site, switch_names: Names, switches: [Switch]) -> Lamp {
+  [name, "in", ..] = line.words else fail line.malformed()
+  rest = line.words[2..]
+  by_at = rest.find("by") else fail line.malformed()
+  if by_at == 0 or by_at == rest.size - 1 { fail line.malformed() }
+
+  var lamp = Lamp { name, boxes: [], switches: [] }
+  for word in rest[..by_at] {
+    box = site.find_supplied(word, line)
+    if lamp.boxes.has(box) { fail line.mistake("the box '{word}' is listed twice") }
+    lamp.boxes.push(box)
+  }
+
+  for word in rest[by_at + 1..] { lamp.switches.push(switches[switch_names.find(word, line)]) }
+  lamp
+}

@@ -1,0 +1,80 @@
+const hall = """
+  box panel ceiling door
+  supply in panel
+  cable A from panel to ceiling cores 2+E length 4.5
+  cable B from ceiling to door  # not bought yet
+  switch entry in door
+  lamp hall in ceiling by entry
+  """
+
+test "reads each part of a plan" {
+  expect read(hall) == Plan {
+    boxes: ["panel", "ceiling", "door"],
+    supply: Supply { box: 0, is_earthed: true },
+    cables: [
+      Cable {
+        name: "A",
+        from: 0,
+        to: 1,
+        cores: Cores { working: 2, has_protective: true },
+        length: 4.5,
+      },
+      Cable { name: "B", from: 1, to: 2, cores: none, length: none },
+    ],
+    lamps: [Lamp { name: "hall", boxes: [1], switches: [Switch { name: "entry", box: 2 }] }],
+  }
+}
+
+test "a name can be used before its line, in a file from any editor" {
+  expect read(hall.lines().reversed().join("\n")).lamps == read(hall).lamps
+  expect read("\u{feff}" + hall.replace("\n", "\r\n\r\n").replace(" ", "\t")) == read(hall)
+}
+
+test "a supply can be unearthed, and a cable can lack a protective core" {
+  plan = read(hall.replace("in panel", "in panel unearthed").replace("2+E", "3"))
+  expect not plan.supply.is_earthed
+  expect plan.cables[0].cores == Cores { working: 3, has_protective: false }
+}
+
+const cable_form = "expected: cable NAME from BOX to BOX [cores N+E] [length METERS]"
+const lamp_form = "expected: lamp NAME in BOX... by SWITCH..."
+const cores_form = "write cores as 2+E, or as 2 if none of them is protective"
+const length_form = "a length is from 0.01 to 10000 meters, as in 2.5"
+
+test "a mistake is reported with its line" {
+  (line, message) = each(
+    ("box", "expected: box NAME..."),
+    ("box door", "there's already a box named 'door'"),
+    ("box a\u{1b}b", "the line has a control character"),
+    ("supply in door", "the plan already has a supply"),
+    ("cable A from panel to door", "there's already a cable named 'A'"),
+    ("cable C from panel to roof", "there's no box named 'roof'"),
+    ("cable C from door to door", "a cable has to join two different boxes"),
+    ("cable C panel door", cable_form),
+    ("cable C from panel to door cores", cable_form),
+    ("cable C from panel to door cores 2 cores 3", cable_form),
+    ("cable C from panel to door cores -1", cores_form),
+    ("cable C from panel to door cores 99999999999999999999+E", cores_form),
+    ("cable C from panel to door length 0", length_form),
+    ("cable C from panel to door length 10000.01", length_form),
+    ("switch entry in panel", "there's already a switch named 'entry'"),
+    ("switch spare in panel", "the switch 'spare' works no lamp"),
+    ("switch far in shed\nbox shed", "no cables lead from the supply to 'shed'"),
+    ("lamp far in shed by entry\nbox shed", "no cables lead from the supply to 'shed'"),
+    ("lamp hall in door by entry", "there's already a lamp named 'hall'"),
+    ("lamp porch in door by entry", "the switch 'entry' already works the lamp 'hall'"),
+    ("lamp porch in door by exit", "there's no switch named 'exit'"),
+    ("lamp porch in door door by entry", "the box 'door' is listed twice"),
+    ("lamp porch in door", lamp_form),
+    ("lamp porch in door by", lamp_form),
+    ("lamp porch in by entry", lamp_form),
+  )
+  expect read("{hall}\n{line}") fails Mistake { line: 7, message }
+}
+
+test "a plan needs a supply and a lamp" {
+  expect read("") fails Mistake { line: none, message: "the plan has no supply" }
+  expect read("box a\nsupply in a") fails Mistake { line: none, message: "the plan has no lamp" }
+}
+
+test "a line has to begin with a keyword" { expect read("socket a") fails Mistake { line: 1, .. } }
