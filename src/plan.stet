@@ -9,6 +9,8 @@ pub type Length = Meters where 0 < it <= 10_000
 // The conductors of a cable. The protective one is never counted among the working ones.
 pub data Cores { working: Size, has_protective: Bool }
 
+pub fn Cores.count(self) -> Int { @working + Int(@has_protective) }
+
 // Prints the cores as they're written in a plan, as in "3+E".
 pub fn Cores.label(self) -> Text {
   if @has_protective { "{@working}+E" } else { "{@working}" }

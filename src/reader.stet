@@ -67,6 +67,7 @@ pub fn read(text: Str) -> Plan {
     boxes.positions.size,
     cables.map(cable => (cable.from, cable.to)),
   ) else panic("a cable's boxes were looked up")
+  // allow(slow-guard): The guard looks at the one starting box.
   site = Site { boxes, is_supplied: routes.graph.reached([supply.box]) }
   Plan { boxes: boxes.positions.keys(), supply, cables, lamps: read_lamps(lines, site) }
 }

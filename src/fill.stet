@@ -1,0 +1,77 @@
+// What each core of one cable carries, and whether the cable has enough of them.
+import ./circuit { Net }
+import ./plan { Cores }
+
+// The working cores are counted from 0 here, and from 1 on paper.
+pub type Core = working(Size) | protective
+
+pub fn Core.label(self) -> Text {
+  match self {
+    :working(index) => "{index + 1}"
+    :protective => "E"
+  }
+}
+
+// `working` has the net of each working core in turn.
+pub type Fill { pub readonly working: List<Net> = [], pub readonly has_protective: Bool = false }
+  claim not @working.has(:protective)
+
+// Gives the net a core of its own, whether or not the cable has one to spare.
+pub fn Fill.add(edit self, net: Net) {
+  claim any core: Core { @net_in(core) == net }
+  claim every core: Core {
+    if (old self).net_in(core) is some(carried) { @net_in(core) == carried }
+  }
+
+  if net == :protective {
+    @has_protective = true
+    prove @net_in(:protective) == net
+  } else {
+    @working.push(net)
+    prove @net_in(:working(@working.size - 1)) == net
+  }
+}
+
+pub fn Fill.net_in(self, core: Core) -> Net? {
+  // The protective core carries nothing else, and no other core stands in for it.
+  claim if result is some(net) { (core == :protective) == (net == :protective) }
+
+  match core {
+    :working(index) => @working.get(index)
+    :protective => if @has_protective { :protective } else { none }
+  }
+}
+
+pub fn Fill.cores_in_use(self) -> List<Core> {
+  var cores = List.filled_by(@working.size, index => Core.working(index))
+  if @has_protective { cores.push(:protective) }
+  cores
+}
+
+pub fn Fill.needs(self) -> Cores {
+  Cores { working: @working.size, has_protective: @has_protective }
+}
+
+pub fn has_core(cable: Cores, core: Core) -> Bool {
+  match core {
+    :working(index) => index < cable.working
+    :protective => cable.has_protective
+  }
+}
+
+// The conductors that a cable lacks. A spare of one kind never makes up for the other.
+pub fn shortage(needs: Cores, cable: Cores) -> Cores {
+  Cores {
+    working: max(needs.working - cable.working, 0),
+    has_protective: needs.has_protective and not cable.has_protective,
+  }
+}
+
+pub fn Fill.is_too_much_for(self, cable: Cores) -> Bool {
+  // A cable is flagged exactly when some wire has been given a core that the cable doesn't have.
+  claim result == any core: Core { @net_in(core) is not none and not has_core(cable, core) }
+
+  prove (@net_in(:protective) is not none) == @has_protective
+  prove (@net_in(:working(cable.working)) is not none) == (@working.size > cable.working)
+  shortage(@needs(), cable).count() > 0
+}
