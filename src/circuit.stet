@@ -15,6 +15,17 @@ pub type Net =
   | link(lamp: Int, gap: Int, link: Link)
   | switched(lamp: Int)
 
+// The order in which nets are listed.
+pub fn Net.rank(self) -> (Int, Int, Int, Int) {
+  match self {
+    :feed => (0, 0, 0, 0)
+    :supply_return => (1, 0, 0, 0)
+    :switched(lamp) => (2, lamp, 0, 0)
+    :link(lamp, gap, link) => (2, lamp, gap, Int(link))
+    :protective => (3, 0, 0, 0)
+  }
+}
+
 // A terminal of a switch, a lamp or the supply.
 pub table Pin | label: Str {
   common      | "C"

@@ -16,6 +16,8 @@ pub fn Core.label(self) -> Text {
 pub type Fill { pub readonly working: List<Net> = [], pub readonly has_protective: Bool = false }
   claim not @working.has(:protective)
 
+pub fn Fill.new() -> Fill { Fill {} }
+
 // Gives the net a core of its own, whether or not the cable has one to spare.
 pub fn Fill.add(edit self, net: Net) {
   claim any core: Core { @net_in(core) == net }

@@ -1,5 +1,5 @@
 fn fill_of(nets: [Net]) -> Fill {
-  var fill = Fill {}
+  var fill = Fill()
   for net in nets { fill.add(net) }
   fill
 }

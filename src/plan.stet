@@ -1,4 +1,5 @@
 // What the electrician tells us about his boat.
+import graph
 
 // A position in Plan.boxes.
 pub type BoxId = Size
@@ -27,3 +28,9 @@ pub data Lamp { name: Text, boxes: List<BoxId>, switches: List<Switch> }
 pub data Supply { box: BoxId, is_earthed: Bool }
 
 pub data Plan { boxes: List<Text>, supply: Supply, cables: List<Cable>, lamps: List<Lamp> }
+
+// The boxes as nodes, and the cables as edges, each under its position in the plan.
+pub fn network(box_count: Size, cables: [Cable]) -> graph.Network {
+  graph.Network.undirected(box_count, cables.map(cable => (cable.from, cable.to)))
+    else panic("a cable joins two of the plan's boxes")
+}

@@ -1,7 +1,6 @@
 // Reads a plan from its text. README.md describes the format.
-import graph
 import unicode
-import ./plan { BoxId, Cable, Cores, Lamp, Length, Meters, Plan, Supply, Switch }
+import ./plan { BoxId, Cable, Cores, Lamp, Length, Meters, Plan, Supply, Switch, network }
 
 // `line` is none if the mistake is something that the whole plan lacks.
 pub data Mistake { line: Int?, message: Text }
@@ -63,10 +62,8 @@ pub fn read(text: Str) -> Plan {
   cables = read_cables(lines, boxes)
   supply = read_supply(lines, boxes)
 
-  routes = graph.Network.undirected(
-    boxes.positions.size,
-    cables.map(cable => (cable.from, cable.to)),
-  ) else panic("a cable's boxes were looked up")
+  routes = network(boxes.positions.size, cables)
+
   // allow(slow-guard): The guard looks at the one starting box.
   site = Site { boxes, is_supplied: routes.graph.reached([supply.box]) }
   Plan { boxes: boxes.positions.keys(), supply, cables, lamps: read_lamps(lines, site) }
