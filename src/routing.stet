@@ -1,8 +1,11 @@
 // Derives the conductors that each lamp needs, and chooses the cables that they run in.
+//
+// It lays each lamp in turn, and then takes up parts and lays them again for as long as that helps.
+// It looks first for the fewest missing conductors, and then for the least wire.
 import graph
 import ./circuit { Net }
 import ./fill { Fill, shortage }
-import ./plan { BoxId, Cable, Cores, Lamp, Plan, network }
+import ./plan { BoxId, Cable, Cores, Lamp, Plan, Switch, network }
 
 // Nets that run side by side. Lamps share the feed and the return, and a lamp's fittings share its
 // switched conductor, so a cable holds each bundle only once.
@@ -18,18 +21,18 @@ fn Bundle.nets(self) -> List<Net> {
 }
 
 // A connection that a lamp needs between two boxes, which may be the same box.
-data Leg { bundle: Bundle, from: BoxId, to: BoxId }
+data Leg { lamp: Int, bundle: Bundle, from: BoxId, to: BoxId }
 
 fn legs_of(lamp: Lamp, id: Int, supply: BoxId) -> List<Leg> {
   stops = lamp.switches.map(switch => switch.box)
-  var legs: List<Leg> = [Leg { bundle: :feed, from: supply, to: stops[0] }]
+  var legs: List<Leg> = [Leg { lamp: id, bundle: :feed, from: supply, to: stops[0] }]
   for gap in 1..stops.size {
-    legs.push(Leg { bundle: :links(id, gap), from: stops[gap - 1], to: stops[gap] })
+    legs.push(Leg { lamp: id, bundle: :links(id, gap), from: stops[gap - 1], to: stops[gap] })
   }
 
   for box in lamp.boxes {
-    legs.push(Leg { bundle: :switched(id), from: stops[stops.size - 1], to: box })
-    legs.push(Leg { bundle: :supply_return, from: supply, to: box })
+    legs.push(Leg { lamp: id, bundle: :switched(id), from: stops[stops.size - 1], to: box })
+    legs.push(Leg { lamp: id, bundle: :supply_return, from: supply, to: box })
   }
 
   legs
@@ -46,6 +49,8 @@ const unmeasured_length = 100
 // What has been laid in one cable: how many runs of each bundle, and the working cores they take.
 type Load { cable: Cable, is_earthed: Bool, runs: Map<Bundle, Int> = Map(), working: Size = 0 }
 
+fn Load.length(self) -> Int { @cable.length?.units else unmeasured_length }
+
 // On an earthed supply, each cable that's used has a protective conductor too.
 fn Load.needs(self, working: Size) -> Cores {
   Cores { working, has_protective: @is_earthed and working > 0 }
@@ -54,16 +59,26 @@ fn Load.needs(self, working: Size) -> Cores {
 fn Load.cost_with(self, working: Size) -> Int {
   needs = @needs(working)
   missing = if @cable.cores is some(cores) { shortage(needs, cores).count() } else { 0 }
-  missing * missing_conductor_cost + needs.count() * (@cable.length?.units else unmeasured_length)
+  missing * missing_conductor_cost + needs.count() * @length()
 }
 
+fn Load.cost(self) -> Int { @cost_with(@working) }
+
 fn Load.extra_cost(self, bundle: Bundle, width: Size) -> u32 {
-  if @runs.has(bundle) { 0 } else { u32(@cost_with(@working + width) - @cost_with(@working)) }
+  if @runs.has(bundle) { 0 } else { u32(@cost_with(@working + width) - @cost()) }
 }
 
 fn Load.add(edit self, bundle: Bundle) {
   if not @runs.has(bundle) { @working += bundle.nets().size }
   @runs.increment(bundle)
+}
+
+fn Load.remove(edit self, bundle: Bundle) {
+  edit count = @runs.get(bundle) else panic("only a run that was laid is taken up")
+  count -= 1
+  if count > 0 { return }
+  _ = @runs.swap_remove(bundle)
+  @working -= bundle.nets().size
 }
 
 fn Load.fill(self) -> Fill {
@@ -98,19 +113,110 @@ fn Router.lay(edit self, run: Run) {
   for cable in run.cables { @loads[cable].add(run.leg.bundle) }
 }
 
-fn Router.add_lamp(edit self, legs: [Leg]) {
+fn Router.take_up(edit self, run: Run) {
+  for cable in run.cables { @loads[cable].remove(run.leg.bundle) }
+}
+
+fn Router.lay_all(edit self, legs: [Leg]) -> List<Run> {
+  var runs = List<Run>()
   for leg in legs {
     run = @find_run(leg)
     @lay(run)
-    @runs.push(run)
+    runs.push(run)
+  }
+
+  runs
+}
+
+fn Router.cost(self) -> Int { @loads.sum(load => load.cost()) }
+
+// Replaces the runs at these positions by runs for these legs, if that lowers the cost.
+fn Router.try_instead(edit self, positions: [Int], legs: [Leg]) -> Bool {
+  before = @cost()
+  old_runs = positions.map(at => @runs[at])
+  for run in old_runs { @take_up(run) }
+  new_runs = @lay_all(legs)
+  if @cost() < before {
+    for index, at in positions { @runs[at] = new_runs[index] }
+    return true
+  }
+
+  for run in new_runs { @take_up(run) }
+  for run in old_runs { @lay(run) }
+  false
+}
+
+// Moves each bundle that has a better way, now that the others are in place.
+fn Router.reroute_bundles(edit self) {
+  var bundles = Map<Bundle, List<Int>>()
+  for at, run in @runs { bundles.get_or_insert(run.leg.bundle, []).push(at) }
+  for _, positions in bundles {
+    _ = @try_instead(positions, positions.map(at => @runs[at].leg))
   }
 }
 
-// `fills` has an item for each of the plan's cables.
+// Puts a lamp's switches in the best order that's found, since any order works the lamp alike.
+fn Router.rechain(edit self, edit lamp: Lamp, id: Int, supply: BoxId) {
+  positions = List.filled_by(@runs.size, at => at).filter(at => @runs[at].leg.lamp == id)
+  for switches in @chains_to_try(lamp.switches) {
+    rechained = Lamp { ..lamp, switches }
+    if @try_instead(positions, legs_of(rechained, id, supply)) { lamp = rechained }
+  }
+}
+
+// Every order is tried for up to this many switches, which is 120 orders.
+const max_permuted_switches = 5
+
+fn Router.chains_to_try(self, switches: [Switch]) -> List<List<Switch>> {
+  if switches.size <= max_permuted_switches { return permutations(switches) }
+  lengths = @loads.map(load => u32(load.length()))
+  distances = switches.map(switch => @network.shortest_paths([switch.box], lengths))
+  List.filled_by(switches.size, first => nearest_first(switches, distances, first))
+}
+
+fn permutations(switches: [Switch]) -> List<List<Switch>> {
+  if switches.is_empty() { return [[]] }
+  var orders = List<List<Switch>>()
+  for at, first in switches {
+    for rest in permutations(switches[..at] + switches[at + 1..]) { orders.push([first] + rest) }
+  }
+
+  orders
+}
+
+// The chain that begins at `first`, and always goes on to the nearest switch that's left.
+fn nearest_first(switches: [Switch], distances: [graph.ShortestPaths], first: Int) -> List<Switch> {
+  var left = List.filled_by(switches.size, at => at)
+  var chain = List<Switch>()
+  var at = left.remove(first)
+  loop {
+    chain.push(switches[at])
+    nearest = left.find_min_by(other => {
+      distances[at].cost(switches[other].box) else panic("the supply reaches every switch")
+    }) else return chain
+
+    at = left.remove(nearest)
+  }
+}
+
+// `plan` has each lamp's switches in their order from the feed, and `fills` has an item for each of
+// its cables.
 pub data Routed { plan: Plan, fills: List<Fill> }
 
-pub fn route(plan: Plan) -> Routed {
+pub fn route(take plan: Plan) -> Routed {
+  supply = plan.supply.box
   var router = Router(plan)
-  for id, lamp in plan.lamps { router.add_lamp(legs_of(lamp, id, plan.supply.box)) }
+  for id, lamp in plan.lamps {
+    runs = router.lay_all(legs_of(lamp, id, supply))
+    router.runs.append(runs)
+  }
+
+  loop {
+    before = router.cost()
+    for id, edit lamp in plan.lamps { router.rechain(edit lamp, id, supply) }
+    router.reroute_bundles()
+    if router.cost() == before { break }
+  }
+
   Routed { plan, fills: router.loads.map(load => load.fill()) }
 }

@@ -55,9 +55,53 @@ fn ring(direct_cores: Str) -> Text {
 test "conductors take the shortest way" { expect needs(ring("")) == ["2+E", "0", "0"] }
 
 test "a conductor goes around a cable that's full" {
-  expect needs(ring("cores 1+E")) == ["1+E", "1+E", "1+E"]
+  expect needs(ring("cores 1+E")) == ["0", "2+E", "2+E"]
+
+  // Now the detour is long enough to be worth a second protective conductor in the direct cable.
+  expect needs(ring("cores 1+E").replace("length 2", "length 9")) == ["1+E", "1+E", "1+E"]
 }
 
 test "conductors go around a cable that has no protective core" {
   expect needs(ring("cores 4")) == ["0", "2+E", "2+E"]
+}
+
+// A cable from each box to the next, a switch in each, and the lamp in the last.
+fn corridor(listed: [Int]) -> Text {
+  var text = "box b0\nsupply in b0\n"
+  for n in 1..=listed.size {
+    text.add("box b{n}\ncable c{n} from b{n - 1} to b{n}\nswitch s{n} in b{n}\n")
+  }
+
+  text + "lamp hall in b{listed.size} by " + listed.map(n => "s{n}").join(" ")
+}
+
+test "switches are chained so that their links don't double back" {
+  listed: List<Int> = each([2, 1], [2, 4, 1, 3], [7, 2, 5, 8, 1, 4, 6, 3])
+  routed = route(reader.read(corridor(listed)))
+  expect routed.plan.lamps[0].switches.map(switch => switch.name)
+    == listed.sorted().map(n => "s{n}")
+  expect needs(corridor(listed))
+    == List<Text>.filled_by(listed.size, n => if n == 0 { "2+E" } else { "3+E" })
+}
+
+test "switches stay in the listed order when no other is better" {
+  routed =
+    route(reader.read("{hall}\nswitch bedside in bed\nlamp hall in ceiling by bedside entry"))
+  expect routed.plan.lamps[0].switches.map(switch => switch.name) == ["bedside", "entry"]
+}
+
+test "an earlier lamp makes room for a later one that has no other way" {
+  expect needs("""
+    box panel a b c
+    supply in panel
+    cable narrow from panel to a cores 2+E
+    cable ab from a to b cores 2+E
+    cable around from panel to b cores 1+E length 9
+    cable ac from a to c cores 2+E
+    switch first in panel
+    switch second in panel
+    lamp first in b by first
+    lamp second in c by second
+    """)
+    == ["2+E", "1+E", "1+E", "2+E"]
 }
