@@ -3,6 +3,7 @@
 // It lays each lamp in turn, and then takes up parts and lays them again for as long as that helps.
 // It looks first for the fewest missing conductors, and then for the least wire.
 import graph
+import random
 import ./circuit { Net }
 import ./fill { Fill, shortage }
 import ./plan { BoxId, Cable, Cores, Lamp, Plan, Switch, network }
@@ -46,20 +47,28 @@ data Run { leg: Leg, cables: List<u32> }
 const missing_conductor_cost = 1_000_000_000
 const unmeasured_length = 100
 
-// What has been laid in one cable: how many runs of each bundle, and the working cores they take.
-type Load { cable: Cable, is_earthed: Bool, runs: Map<Bundle, Int> = Map(), working: Size = 0 }
+fn length_of(cable: Cable) -> Int { cable.length?.units else unmeasured_length }
 
-fn Load.length(self) -> Int { @cable.length?.units else unmeasured_length }
+// What has been laid in one cable: how many runs of each bundle, and the working cores they take.
+type Load {
+  cable: Cable,
+  length: Int,
+  is_earthed: Bool,
+  runs: Map<Bundle, Int> = Map(),
+  working: Size = 0,
+}
 
 // On an earthed supply, each cable that's used has a protective conductor too.
 fn Load.needs(self, working: Size) -> Cores {
   Cores { working, has_protective: @is_earthed and working > 0 }
 }
 
+fn Load.missing_with(self, working: Size) -> Int {
+  if @cable.cores is some(cores) { shortage(@needs(working), cores).count() } else { 0 }
+}
+
 fn Load.cost_with(self, working: Size) -> Int {
-  needs = @needs(working)
-  missing = if @cable.cores is some(cores) { shortage(needs, cores).count() } else { 0 }
-  missing * missing_conductor_cost + needs.count() * @length()
+  @missing_with(working) * missing_conductor_cost + @needs(working).count() * @length
 }
 
 fn Load.cost(self) -> Int { @cost_with(@working) }
@@ -91,13 +100,18 @@ fn Load.fill(self) -> Fill {
   fill
 }
 
-type Router { network: graph.Network, loads: List<Load>, runs: List<Run> = [] }
+type Router { network: graph.Network, loads: List<Load>, runs: List<Run> }
 
+// It begins with a run for each leg, and none of them laid.
 fn Router.new(plan: Plan) -> Router {
-  Router {
-    network: network(plan.boxes.size, plan.cables),
-    loads: plan.cables.map(cable => Load { cable, is_earthed: plan.supply.is_earthed }),
+  var runs = List<Run>()
+  for id, lamp in plan.lamps {
+    for leg in legs_of(lamp, id, plan.supply.box) { runs.push(Run { leg, cables: [] }) }
   }
+
+  is_earthed = plan.supply.is_earthed
+  loads = plan.cables.map(cable => Load { cable, length: length_of(cable), is_earthed })
+  Router { network: network(plan.boxes.size, plan.cables), loads, runs }
 }
 
 // The cheapest way to add a leg to what has been laid.
@@ -117,15 +131,10 @@ fn Router.take_up(edit self, run: Run) {
   for cable in run.cables { @loads[cable].remove(run.leg.bundle) }
 }
 
-fn Router.lay_all(edit self, legs: [Leg]) -> List<Run> {
-  var runs = List<Run>()
-  for leg in legs {
-    run = @find_run(leg)
-    @lay(run)
-    runs.push(run)
-  }
-
-  runs
+fn Router.lay_cheapest(edit self, leg: Leg) -> Run {
+  run = @find_run(leg)
+  @lay(run)
+  run
 }
 
 fn Router.cost(self) -> Int { @loads.sum(load => load.cost()) }
@@ -135,7 +144,7 @@ fn Router.try_instead(edit self, positions: [Int], legs: [Leg]) -> Bool {
   before = @cost()
   old_runs = positions.map(at => @runs[at])
   for run in old_runs { @take_up(run) }
-  new_runs = @lay_all(legs)
+  new_runs = legs.map(leg => @lay_cheapest(leg))
   if @cost() < before {
     for index, at in positions { @runs[at] = new_runs[index] }
     return true
@@ -169,7 +178,7 @@ const max_permuted_switches = 5
 
 fn Router.chains_to_try(self, switches: [Switch]) -> List<List<Switch>> {
   if switches.size <= max_permuted_switches { return permutations(switches) }
-  lengths = @loads.map(load => u32(load.length()))
+  lengths = @loads.map(load => u32(load.length))
   distances = switches.map(switch => @network.shortest_paths([switch.box], lengths))
   List.filled_by(switches.size, first => nearest_first(switches, distances, first))
 }
@@ -203,20 +212,54 @@ fn nearest_first(switches: [Switch], distances: [graph.ShortestPaths], first: In
 // its cables.
 pub data Routed { plan: Plan, fills: List<Fill> }
 
-pub fn route(take plan: Plan) -> Routed {
-  supply = plan.supply.box
-  var router = Router(plan)
-  for id, lamp in plan.lamps {
-    runs = router.lay_all(legs_of(lamp, id, supply))
-    router.runs.append(runs)
-  }
+fn Router.lay_at(edit self, at: Int) { @runs[at] = @lay_cheapest(@runs[at].leg) }
 
+fn Router.lay_in_order(edit self) {
+  for at in 0..@runs.size { @lay_at(at) }
+}
+
+// Lays the legs in a random order, and by random lengths, so that long ways are tried too.
+fn Router.lay_at_random(edit self, edit rng: random.Rng) {
+  var order = List.filled_by(@runs.size, at => at)
+  rng.shuffle(edit order)
+  for edit load in @loads { load.length = rng.between(1, 1000) }
+  for at in order { @lay_at(at) }
+  for edit load in @loads { load.length = length_of(load.cable) }
+}
+
+data Attempt { routed: Routed, missing: Int }
+
+fn Router.improve(take self, take plan: Plan) -> Attempt {
   loop {
-    before = router.cost()
-    for id, edit lamp in plan.lamps { router.rechain(edit lamp, id, supply) }
-    router.reroute_bundles()
-    if router.cost() == before { break }
+    before = @cost()
+    for id, edit lamp in plan.lamps { @rechain(edit lamp, id, plan.supply.box) }
+    @reroute_bundles()
+    if @cost() == before { break }
   }
 
-  Routed { plan, fills: router.loads.map(load => load.fill()) }
+  Attempt {
+    routed: Routed { plan, fills: @loads.map(load => load.fill()) },
+    missing: @loads.sum(load => load.missing_with(load.working)),
+  }
+}
+
+// One way to lay a whole boat can block itself where another fits. So while conductors are missing,
+// it's tried again from nothing, up to this many times.
+const max_fresh_starts = 24
+
+pub fn route(plan: Plan) -> Routed {
+  var router = Router(plan), rng = random.new(1)
+  router.lay_in_order()
+  var best = router.improve(plan)
+  for _ in 0..max_fresh_starts {
+    if best.missing == 0 { break }
+    var shuffled = plan
+    for edit lamp in shuffled.lamps { rng.shuffle(edit lamp.switches) }
+    var fresh = Router(shuffled)
+    fresh.lay_at_random(edit rng)
+    another = fresh.improve(shuffled)
+    if another.missing < best.missing { best = another }
+  }
+
+  best.routed
 }

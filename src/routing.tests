@@ -1,4 +1,6 @@
+import ./boats
 import ./reader
+import ./report
 
 fn needs(text: Str) -> List<Text> {
   route(reader.read(text)).fills.map(fill => fill.needs().label())
@@ -104,4 +106,74 @@ test "an earlier lamp makes room for a later one that has no other way" {
     lamp second in c by second
     """)
     == ["2+E", "1+E", "1+E", "2+E"]
+}
+
+// A slow model that tries every order of the switches, and every way for every conductor. A wish is
+// for some named conductors to run from one box to another.
+data Wish { conductors: List<Text>, from: Int, to: Int }
+
+fn can_wire(plan: Plan, wishes: [Wish], lamp: Int) -> Bool {
+  if lamp == plan.lamps.size {
+    return can_grant(plan, wishes, List.filled(plan.cables.size, Set<Text>()))
+  }
+
+  can_chain(plan, wishes, lamp, plan.supply.box, plan.lamps[lamp].switches)
+}
+
+fn can_chain(plan: Plan, wishes: [Wish], lamp: Int, from: Int, left: [Switch]) -> Bool {
+  if left.is_empty() {
+    var all = copy wishes
+    for to in plan.lamps[lamp].boxes {
+      all.push(Wish { conductors: ["switched {lamp}"], from, to })
+      all.push(Wish { conductors: ["return"], from: plan.supply.box, to })
+    }
+
+    return can_wire(plan, all, lamp + 1)
+  }
+
+  is_first = left.size == plan.lamps[lamp].switches.size
+  left.any(next => {
+    conductors: List<Text> = if is_first { ["feed"] } else { ["{next.name} a", "{next.name} b"] }
+    rest = left.filter(switch => switch != next)
+    can_chain(plan, wishes + [Wish { conductors, from, to: next.box }], lamp, next.box, rest)
+  })
+}
+
+fn can_grant(plan: Plan, wishes: [Wish], inside: [Set<Text>]) -> Bool {
+  wish = wishes.first() else return true
+  can_extend(plan, wishes, inside, [wish.from])
+}
+
+fn can_extend(plan: Plan, wishes: [Wish], inside: [Set<Text>], path: [Int]) -> Bool {
+  here = path[path.size - 1]
+  if here == wishes[0].to { return can_grant(plan, wishes[1..], inside) }
+  for id, cable in plan.cables {
+    if cable.from != here and cable.to != here { continue }
+    there = if cable.from == here { cable.to } else { cable.from }
+    if path.has(there) { continue }
+    var fuller = copy inside
+    fuller[id].extend(wishes[0].conductors)
+    if cable.cores is some(cores) {
+      if fuller[id].size > cores.working { continue }
+      if plan.supply.is_earthed and not cores.has_protective { continue }
+    }
+
+    if can_extend(plan, wishes, fuller, path + [there]) { return true }
+  }
+
+  false
+}
+
+// The router doesn't try everything, so these seeds are fixed. The listed ones need a fresh start.
+test "these small boats are flagged only if no wiring fits their cables" {
+  seeds = List.filled_by(1000, seed => u32(seed)) + [1676, 2000, 2044, 2152, 13950]
+  var fitting = 0
+  for seed in seeds {
+    plan = boats.random_boat(seed, max_lamps: 2, max_switches: 3)
+    fits = can_wire(plan, [], 0)
+    expect (seed, report.short_cables(route(plan)).is_empty()) == (seed, fits)
+    fitting += Int(fits)
+  }
+
+  expect 300 < fitting < 700
 }

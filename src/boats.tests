@@ -1,0 +1,50 @@
+// Small random boats for tests. Their routes often have rings, and their cables are often tight.
+import random
+import ./plan { Cable, Cores, Lamp, Meters, Plan, Supply, Switch }
+
+pub fn random_boat(seed: u32, max_lamps: Int, max_switches: Int) -> Plan {
+  var rng = random.new(seed)
+  box_count = rng.between(1, 6)
+  var cables = List<Cable>()
+  for to in 1..box_count {
+    from = rng.below(to)
+    cables.push(random_cable(edit rng, cables.size, from, to))
+  }
+
+  for _ in 0..rng.below(4) {
+    from = rng.below(box_count)
+    to = rng.below(box_count)
+    if from != to { cables.push(random_cable(edit rng, cables.size, from, to)) }
+  }
+
+  all_boxes = List<Size>.filled_by(box_count, box => box)
+  var lamps = List<Lamp>()
+  for id in 0..rng.between(1, max_lamps) {
+    fittings = min(rng.between(1, 2), box_count)
+    boxes = rng.sample(all_boxes, fittings)
+    var switches = List<Switch>()
+    for n in 0..rng.between(1, max_switches) {
+      switches.push(Switch { name: "s{id}.{n}", box: rng.below(box_count) })
+    }
+
+    lamps.push(Lamp { name: "lamp{id}", boxes, switches })
+  }
+
+  Plan {
+    boxes: all_boxes.map(box => "box{box}"),
+    supply: Supply { box: rng.below(box_count), is_earthed: rng.chance(0.7) },
+    cables,
+    lamps,
+  }
+}
+
+fn random_cable(edit rng: random.Rng, id: Int, from: Size, to: Size) -> Cable {
+  cores = Cores { working: rng.between(1, 5), has_protective: rng.chance(0.9) }
+  Cable {
+    name: "c{id}",
+    from,
+    to,
+    cores: if rng.chance(0.9) { cores } else { none },
+    length: Meters.units(rng.between(50, 900)),
+  }
+}
