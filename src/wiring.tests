@@ -1,0 +1,31 @@
+import ./reader
+import ./routing
+
+const hall = """
+  box panel ceiling door
+  supply in panel
+  cable A from panel to ceiling
+  cable B from ceiling to door
+  switch entry in door
+  lamp hall in ceiling by entry
+  """
+
+test "a ceiling box passes the feed on, and takes the lamp's wires straight to it" {
+  ceiling = connect(routing.route(reader.read(hall))).boxes[1]
+  lamp = Device.fitting(0, 1)
+  expect ceiling.joints == [
+    Joint { net: :feed, ends: [:core(0, :working(0)), :core(1, :working(0))] },
+    Joint { net: :supply_return, ends: [:core(0, :working(1)), :pin(lamp, :neutral)] },
+    Joint { net: :switched(0), ends: [:core(1, :working(1)), :pin(lamp, :line)] },
+    Joint {
+      net: :protective,
+      ends: [:core(0, :protective), :core(1, :protective), :pin(lamp, :earth)],
+    },
+  ]
+  expect ceiling.connector_names() == ["X1", none, none, "X2"]
+}
+
+test "a box with nothing in it has no joints" {
+  wiring = connect(routing.route(reader.read("{hall}\nbox spare\ncable C from door to spare")))
+  expect wiring.boxes[3] == OpenBox { left: [], right: [], joints: [] }
+}
