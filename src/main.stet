@@ -2,10 +2,10 @@
 import cli
 import io
 import system
+import ./design { design }
 import ./plan { Plan }
 import ./reader
 import ./report
-import ./routing
 
 // Works out the wiring of a houseboat's lamps and switches.
 data Options {
@@ -35,12 +35,12 @@ fn read_plan(file: cli.FileOrDash) -> Plan {
 }
 
 fn run(options: Options) {
-  routed = routing.route(read_plan(options.plan))
-  io.with_stdout(print => print(report.report(routed))) catch e {
+  wiring = design(read_plan(options.plan))
+  io.with_stdout(print => print(report.report(wiring))) catch e {
     fail Problem { exit: :lost_output, message: "the list is incomplete: {e}" }
   }
 
-  short = report.short_cables(routed)
+  short = report.short_cables(wiring)
   if not short.is_empty() {
     fail Problem { exit: :short_cable, message: "too few conductors in {short.join(", ")}" }
   }

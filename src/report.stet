@@ -2,16 +2,16 @@
 import unicode
 import ./fill { Fill, shortage }
 import ./plan { Cable, Cores }
-import ./routing { Routed }
+import ./wiring { Wiring }
 
 pub fn is_short(cable: Cable, fill: Fill) -> Bool {
   cable.cores is some(cores) and fill.is_too_much_for(cores)
 }
 
-pub fn short_cables(routed: Routed) -> List<Text> {
+pub fn short_cables(wiring: Wiring) -> List<Text> {
   var names = List<Text>()
-  for id, cable in routed.plan.cables {
-    if is_short(cable, routed.fills[id]) { names.push(cable.name) }
+  for id, cable in wiring.plan.cables {
+    if is_short(cable, wiring.fills[id]) { names.push(cable.name) }
   }
 
   names
@@ -34,11 +34,11 @@ fn verdict(cable: Cable, fill: Fill) -> Text {
 }
 
 // A heading, and then a line for each cable.
-pub fn cable_table(routed: Routed) -> List<Text> {
-  boxes = routed.plan.boxes
+pub fn cable_table(wiring: Wiring) -> List<Text> {
+  boxes = wiring.plan.boxes
   var rows: List<List<Text>> = [["cable", "from", "to", "conductors", "needs", "has", "verdict"]]
-  for id, cable in routed.plan.cables {
-    fill = routed.fills[id]
+  for id, cable in wiring.plan.cables {
+    fill = wiring.fills[id]
     rows.push([
       cable.name,
       boxes[cable.from],
@@ -57,4 +57,4 @@ fn section(title: Str, lines: [Text]) -> Text {
   "{title}\n" + lines.map(line => "  {line}\n").join("")
 }
 
-pub fn report(routed: Routed) -> Text { section("Cables", cable_table(routed)) }
+pub fn report(wiring: Wiring) -> Text { section("Cables", cable_table(wiring)) }

@@ -1,6 +1,7 @@
 import ./boats
 import ./reader
 import ./report
+import ./wiring { connect }
 
 fn needs(text: Str) -> List<Text> {
   route(reader.read(text)).fills.map(fill => fill.needs().label())
@@ -171,7 +172,7 @@ test "these small boats are flagged only if no wiring fits their cables" {
   for seed in seeds {
     plan = boats.random_boat(seed, max_lamps: 2, max_switches: 3)
     fits = can_wire(plan, [], 0)
-    expect (seed, report.short_cables(route(plan)).is_empty()) == (seed, fits)
+    expect (seed, report.short_cables(connect(route(plan))).is_empty()) == (seed, fits)
     fitting += Int(fits)
   }
 
