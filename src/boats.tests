@@ -1,5 +1,6 @@
 // Small random boats for tests. Their routes often have rings, and their cables are often tight.
 import random
+import ./colors { Colors }
 import ./plan { Cable, Cores, Lamp, Meters, Plan, Supply, Switch }
 
 pub fn random_boat(seed: u32, max_lamps: Int, max_switches: Int) -> Plan {
@@ -33,6 +34,7 @@ pub fn random_boat(seed: u32, max_lamps: Int, max_switches: Int) -> Plan {
   Plan {
     boxes: all_boxes.map(box => "box{box}"),
     supply: Supply { box: rng.below(box_count), is_earthed: rng.chance(0.7) },
+    colors: Colors(Map()),
     cables,
     lamps,
   }

@@ -1,5 +1,6 @@
 // What the electrician tells us about his boat.
 import graph
+import ./colors { Colors }
 
 // A position in Plan.boxes.
 pub type BoxId = Size
@@ -27,7 +28,13 @@ pub data Lamp { name: Text, boxes: List<BoxId>, switches: List<Switch> }
 
 pub data Supply { box: BoxId, is_earthed: Bool }
 
-pub data Plan { boxes: List<Text>, supply: Supply, cables: List<Cable>, lamps: List<Lamp> }
+pub data Plan {
+  boxes: List<Text>,
+  supply: Supply,
+  colors: Colors,
+  cables: List<Cable>,
+  lamps: List<Lamp>,
+}
 
 // The boxes as nodes, and the cables as edges, each under its position in the plan.
 pub fn network(box_count: Size, cables: [Cable]) -> graph.Network {

@@ -1,5 +1,6 @@
 // Reads a plan from its text. README.md describes the format.
 import unicode
+import ./colors { Color, Colors, Insulation, Role }
 import ./plan { BoxId, Cable, Cores, Lamp, Length, Meters, Plan, Supply, Switch, network }
 
 // `line` is none if the mistake is something that the whole plan lacks.
@@ -8,6 +9,7 @@ pub data Mistake { line: Int?, message: Text }
 table Keyword | form: Str {
   box         | "box NAME..."
   supply      | "supply in BOX [unearthed]"
+  color       | "color ROLE COLOR"
   cable       | "cable NAME from BOX to BOX [cores N+E] [length METERS]"
   switch      | "switch NAME in BOX"
   lamp        | "lamp NAME in BOX... by SWITCH..."
@@ -66,7 +68,13 @@ pub fn read(text: Str) -> Plan {
 
   // allow(slow-guard): The guard looks at the one starting box.
   site = Site { boxes, is_supplied: routes.graph.reached([supply.box]) }
-  Plan { boxes: boxes.positions.keys(), supply, cables, lamps: read_lamps(lines, site) }
+  Plan {
+    boxes: boxes.positions.keys(),
+    supply,
+    colors: read_colors(lines),
+    cables,
+    lamps: read_lamps(lines, site),
+  }
 }
 
 fn read_boxes(lines: [Line]) -> Names {
@@ -87,6 +95,30 @@ fn read_supply(lines: [Line], boxes: Names) -> Supply {
     ["in", box] => Supply { box: boxes.find(box, line), is_earthed: true }
     ["in", box, "unearthed"] => Supply { box: boxes.find(box, line), is_earthed: false }
     else => fail line.malformed()
+  }
+}
+
+fn read_colors(lines: [Line]) -> Colors {
+  var chosen = Map<Role, Insulation>(), line_of = Map<Role, Int>()
+  for line in lines.filter(line => line.keyword == :color) {
+    [role_word, color_word] = line.words else fail line.malformed()
+    role = Role.all.first_where(role => role.label == role_word)
+      else fail line.mistake("a role is one of {Role.all.map(role => role.label).join(", ")}")
+
+    if chosen.has(role) { fail line.mistake("{role.label} already has a color") }
+    chosen[role] = Insulation.parse(color_word) else {
+      known = Color.all.map(color => color.label).join(", ")
+      fail line.mistake("a color is one of {known}, or two as in green/yellow")
+    }
+
+    line_of[role] = line.number
+  }
+
+  Colors(chosen) catch clash {
+    fail Mistake {
+      line: line_of.get(clash.role) else line_of.get(:protective),
+      message: "{clash.role.label} can't have the color of the protective conductor",
+    }
   }
 }
 

@@ -11,6 +11,7 @@ test "reads each part of a plan" {
   expect read(hall) == Plan {
     boxes: ["panel", "ceiling", "door"],
     supply: Supply { box: 0, is_earthed: true },
+    colors: Colors(Map()),
     cables: [
       Cable {
         name: "A",
@@ -36,6 +37,24 @@ test "a supply can be unearthed, and a cable can lack a protective core" {
   expect plan.cables[0].cores == Cores { working: 3, has_protective: false }
 }
 
+test "the electrician's colors replace the usual ones" {
+  colors = read("{hall}\ncolor feed black\ncolor link-b red/white\ncolor protective green").colors
+  expect Role.all.map(role => colors.of_role(role).label())
+    == ["black", "blue", "orange", "black", "red/white", "green"]
+}
+
+test "a role takes one color, which has to be known" {
+  expect read("{hall}\ncolor feed red\ncolor feed red") fails Mistake {
+    line: 8,
+    message: "feed already has a color",
+  }
+
+  expect read("{hall}\ncolor feed {each("mauve", "red/", "red/white/blue")}") fails Mistake {
+    line: 7,
+    ..,
+  }
+}
+
 const cable_form = "expected: cable NAME from BOX to BOX [cores N+E] [length METERS]"
 const lamp_form = "expected: lamp NAME in BOX... by SWITCH..."
 const cores_form = "write cores as 2+E, or as 2 if none of them is protective"
@@ -47,6 +66,10 @@ test "a mistake is reported with its line" {
     ("box door", "there's already a box named 'door'"),
     ("box a\u{1b}b", "the line has a control character"),
     ("supply in door", "the plan already has a supply"),
+    ("color feed", "expected: color ROLE COLOR"),
+    ("color live red", "a role is one of feed, return, switched, link-a, link-b, protective"),
+    ("color switched yellow/green", "switched can't have the color of the protective conductor"),
+    ("color protective grey", "link-b can't have the color of the protective conductor"),
     ("cable A from panel to door", "there's already a cable named 'A'"),
     ("cable C from panel to roof", "there's no box named 'roof'"),
     ("cable C from door to door", "a cable has to join two different boxes"),

@@ -1,0 +1,111 @@
+// The electrician's color conventions.
+import ./circuit { Net }
+
+pub table Color | label: Str   | rgb: Str {
+  black         | "black"      | "#23262b"
+  brown         | "brown"      | "#8b4a21"
+  gray          | "gray"       | "#9aa0a6"
+  white         | "white"      | "#ffffff"
+  red           | "red"        | "#e02b27"
+  orange        | "orange"     | "#f58a1f"
+  yellow        | "yellow"     | "#ffd91a"
+  green         | "green"      | "#1f9d48"
+  blue          | "blue"       | "#2470e0"
+  light_blue    | "light-blue" | "#8fcdf5"
+  dark_blue     | "dark-blue"  | "#1a3485"
+  turquoise     | "turquoise"  | "#2cc7c0"
+  violet        | "violet"     | "#8a45c9"
+  pink          | "pink"       | "#f79ac0"
+  tan           | "tan"        | "#d2b48c"
+}
+
+fn parse_color(word: Str) -> Color? {
+  match word {
+    "grey" => :gray
+    "purple" => :violet
+    else => Color.all.first_where(color => color.label == word)
+  }
+}
+
+// A plain wire has the same color for both.
+pub data Insulation { base: Color, stripe: Color }
+
+fn plain(color: Color) -> Insulation { Insulation { base: color, stripe: color } }
+
+// Reads "brown" or "green/yellow".
+pub fn Insulation.parse(word: Str) -> Insulation? {
+  (base, stripe) = word.cut('/')
+  Insulation { base: try parse_color(base), stripe: try parse_color(stripe else base) }
+}
+
+pub fn Insulation.label(self) -> Text {
+  if @base == @stripe { @base.label } else { "{@base.label}/{@stripe.label}" }
+}
+
+// Nobody can tell which of a wire's two colors is the stripe.
+pub fn Insulation.looks_like(self, other: Insulation) -> Bool {
+  self == other or (@base == other.stripe and @stripe == other.base)
+}
+
+pub table Role  | label: Str {
+  feed          | "feed"
+  supply_return | "return"
+  switched      | "switched"
+  link_a        | "link-a"
+  link_b        | "link-b"
+  protective    | "protective"
+}
+
+pub fn role_of(net: Net) -> Role {
+  claim (result == :protective) == (net == :protective)
+
+  match net {
+    :feed => :feed
+    :supply_return => :supply_return
+    :switched(_) => :switched
+    :link(_, _, :a) => :link_a
+    :link(_, _, :b) => :link_b
+    :protective => :protective
+  }
+}
+
+table usual(role: Role) -> Insulation {
+  :feed          => plain(:brown)
+  :supply_return => plain(:blue)
+  :switched      => plain(:orange)
+  :link_a        => plain(:black)
+  :link_b        => plain(:gray)
+  :protective    => Insulation { base: :green, stripe: :yellow }
+}
+
+fn chosen_or_usual(chosen: Map<Role, Insulation>, role: Role) -> Insulation {
+  chosen.get(role) else usual(role)
+}
+
+pub type Colors { chosen: Map<Role, Insulation> }
+  // No other wire can be mistaken for a protective one.
+  claim every role in Role.all { not is_mistakable(@chosen, role) }
+
+fn is_mistakable(chosen: Map<Role, Insulation>, role: Role) -> Bool {
+  role != :protective
+    and chosen_or_usual(chosen, role).looks_like(chosen_or_usual(chosen, :protective))
+}
+
+pub data LooksProtective { role: Role }
+
+// A role that wasn't chosen has its usual color.
+pub fn Colors.new(take chosen: Map<Role, Insulation>) -> Colors {
+  for role in Role.all {
+    if is_mistakable(chosen, role) { fail LooksProtective { role } }
+  }
+
+  Colors { chosen }
+}
+
+pub fn Colors.of_role(self, role: Role) -> Insulation { chosen_or_usual(@chosen, role) }
+
+pub fn Colors.of_net(self, net: Net) -> Insulation { @of_role(role_of(net)) }
+
+pub proof fn only_protective_wires_look_protective(colors: Colors, net: Net) {
+  claim colors.of_net(net).looks_like(colors.of_net(:protective)) == (net == :protective)
+}
