@@ -17,7 +17,7 @@ fn with_tool(scene: fn()) {
   scenarios.run(main, autostart: false, files: [("hall", hall)], scene)
 }
 
-test "lists what each cable needs" with scenarios {
+test "lists what each cable needs, and the terminals in each box" with scenarios {
   expected = """
     Cables
       cable  from     to       conductors  needs  has  verdict
@@ -25,6 +25,34 @@ test "lists what each cable needs" with scenarios {
       B      ceiling  door              4  3+E    3+E  ok
       C      ceiling  bed               4  3+E    -    to be chosen
       D      panel    bed               0  0      -    not used
+
+    Lamps
+      hall  feed > entry (two-way) > bedside (two-way) > lamp in ceiling
+
+    Box panel
+      direct  feed        brown         A:1, supply:L
+      direct  return      blue          A:2, supply:N
+      direct  protective  green/yellow  A:E, supply:E
+
+    Box ceiling
+      X1      feed           brown         A:1, B:1
+      direct  return         blue          A:2, lamp hall:N
+      direct  hall switched  orange        C:1, lamp hall:L
+      X2      hall link 1a   black         B:2, C:2
+      X3      hall link 1b   gray          B:3, C:3
+      X4      protective     green/yellow  A:E, B:E, C:E, lamp hall:E
+
+    Box door
+      direct  feed          brown         B:1, switch entry:C
+      direct  hall link 1a  black         B:2, switch entry:L1
+      direct  hall link 1b  gray          B:3, switch entry:L2
+      direct  protective    green/yellow  B:E, switch entry:E
+
+    Box bed
+      direct  hall switched  orange        C:1, switch bedside:C
+      direct  hall link 1a   black         C:2, switch bedside:L2
+      direct  hall link 1b   gray          C:3, switch bedside:L1
+      direct  protective     green/yellow  C:E, switch bedside:E
 
     """
   with_tool(() => {
@@ -47,6 +75,15 @@ test "flags a cable with too few conductors, and exits with 1" with scenarios {
         .map(line => line.words().get(0))
       == ["B"]
     expect ran.stdout.contains("  {verdict}\n")
+  })
+}
+
+test "a missing core is marked in both its boxes, and E stays protective" with scenarios {
+  with_tool(() => {
+    lines = run_command("-", input: hall.replace("door cores 3+E", "door cores 2+E")).stdout.lines()
+    expect lines.count(line => line.contains("MISSING")) == 2
+    expect lines.count(line => line.contains("B:3 (MISSING)")) == 2
+    expect lines.count(line => line.contains("B:E") and line.contains("protective")) == 2
   })
 }
 

@@ -1,8 +1,9 @@
 // The lists that the command prints.
 import unicode
-import ./fill { Fill, shortage }
-import ./plan { Cable, Cores }
-import ./wiring { Wiring }
+import ./circuit { Net, Place }
+import ./fill { Fill, has_core, shortage }
+import ./plan { Cable, Cores, Plan }
+import ./wiring { Device, End, OpenBox, Wiring }
 
 pub fn is_short(cable: Cable, fill: Fill) -> Bool {
   cable.cores is some(cores) and fill.is_too_much_for(cores)
@@ -50,11 +51,91 @@ pub fn cable_table(wiring: Wiring) -> List<Text> {
     ])
   }
 
-  unicode.format_table(rows, [:left, :left, :left, :right]).lines().map(line => Text(line))
+  aligned(rows, [:left, :left, :left, :right])
+}
+
+pub fn net_name(plan: Plan, net: Net) -> Text {
+  match net {
+    :feed => "feed"
+    :supply_return => "return"
+    :protective => "protective"
+    :switched(lamp) => "{plan.lamps[lamp].name} switched"
+    :link(lamp, gap, link) => "{plan.lamps[lamp].name} link {gap}{link.name}"
+  }
+}
+
+pub fn device_name(plan: Plan, device: Device) -> Text {
+  match device {
+    :supply => "supply"
+    :switch(place) => "switch {plan.lamps[place.lamp].switches[place.index].name}"
+    :fitting(lamp, _) => "lamp {plan.lamps[lamp].name}"
+  }
+}
+
+// Whether this is the end of a core that its cable doesn't have.
+pub fn is_missing(plan: Plan, end: End) -> Bool {
+  end is :core(cable, core)
+    and plan.cables[cable].cores is some(cores)
+    and not has_core(cores, core)
+}
+
+fn end_name(plan: Plan, end: End) -> Text {
+  note = if is_missing(plan, end) { " (MISSING)" } else { "" }
+  match end {
+    :core(cable, core) => "{plan.cables[cable].name}:{core.label()}{note}"
+    :pin(device, pin) => "{device_name(plan, device)}:{pin.label}"
+  }
+}
+
+fn lamp_table(plan: Plan) -> List<Text> {
+  var rows = List<List<Text>>()
+  for id, lamp in plan.lamps {
+    var stops: List<Text> = ["feed"]
+    for index, switch in lamp.switches {
+      place = Place { lamp: id, index, count: lamp.switches.size }
+      stops.push("{switch.name} ({place.kind().label})")
+    }
+
+    stops.push("lamp in {lamp.boxes.map(box => plan.boxes[box]).join(", ")}")
+    rows.push([lamp.name, stops.join(" > ")])
+  }
+
+  aligned(rows, [])
+}
+
+fn joint_table(plan: Plan, box: OpenBox) -> List<Text> {
+  if box.joints.is_empty() { return ["nothing to connect"] }
+  connectors = box.connector_names()
+  var rows = List<List<Text>>()
+  for at, joint in box.joints {
+    rows.push([
+      connectors[at] else "direct",
+      net_name(plan, joint.net),
+      plan.colors.of_net(joint.net).label(),
+      joint.ends.map(end => end_name(plan, end)).join(", "),
+    ])
+  }
+
+  aligned(rows, [])
+}
+
+fn aligned(rows: [List<Text>], alignments: [unicode.Align]) -> List<Text> {
+  unicode.format_table(rows, alignments).lines().map(line => Text(line))
 }
 
 fn section(title: Str, lines: [Text]) -> Text {
   "{title}\n" + lines.map(line => "  {line}\n").join("")
 }
 
-pub fn report(wiring: Wiring) -> Text { section("Cables", cable_table(wiring)) }
+pub fn report(wiring: Wiring) -> Text {
+  plan = wiring.plan
+  var sections: List<Text> = [
+    section("Cables", cable_table(wiring)),
+    section("Lamps", lamp_table(plan)),
+  ]
+  for id, box in wiring.boxes {
+    sections.push(section("Box {plan.boxes[id]}", joint_table(plan, box)))
+  }
+
+  sections.join("\n")
+}
