@@ -3,12 +3,14 @@ import graph
 import ./circuit { Net }
 import ./plan { Plan }
 import ./routing
+import ./untangle { untangle }
 import ./wiring { End, OpenBox, Part, Wiring, connect }
 
 pub fn design(plan: Plan) -> Wiring {
   claim is_sound(result)
 
-  wiring = connect(routing.route(plan))
+  var wiring = connect(routing.route(plan))
+  wiring.boxes = wiring.boxes.map(box => untangle(wiring, box))
   if not is_sound(wiring) {
     panic("the wiring that was worked out failed its inspection")
   }

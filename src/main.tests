@@ -35,23 +35,23 @@ test "lists what each cable needs, and the terminals in each box" with scenarios
       direct  protective  green/yellow  A:E, supply:E
 
     Box ceiling
-      X1      feed           brown         A:1, B:1
-      direct  return         blue          A:2, lamp hall:N
       direct  hall switched  orange        C:1, lamp hall:L
-      X2      hall link 1a   black         B:2, C:2
+      direct  return         blue          A:2, lamp hall:N
+      X1      protective     green/yellow  A:E, B:E, C:E, lamp hall:E
+      X2      feed           brown         A:1, B:1
       X3      hall link 1b   gray          B:3, C:3
-      X4      protective     green/yellow  A:E, B:E, C:E, lamp hall:E
+      X4      hall link 1a   black         B:2, C:2
 
     Box door
-      direct  feed          brown         B:1, switch entry:C
       direct  hall link 1a  black         B:2, switch entry:L1
+      direct  feed          brown         B:1, switch entry:C
       direct  hall link 1b  gray          B:3, switch entry:L2
       direct  protective    green/yellow  B:E, switch entry:E
 
     Box bed
+      direct  hall link 1b   gray          C:3, switch bedside:L1
       direct  hall switched  orange        C:1, switch bedside:C
       direct  hall link 1a   black         C:2, switch bedside:L2
-      direct  hall link 1b   gray          C:3, switch bedside:L1
       direct  protective     green/yellow  C:E, switch bedside:E
 
     """
