@@ -3,9 +3,7 @@
 // Each wire runs from a part at one side to a joint in the middle. A cable may enter at either side
 // and fan its cores out in any order. A device stays on the right, with its terminals in order.
 import random
-import ./wiring { End, OpenBox, Part, Wiring }
-
-type Side = left | right
+import ./wiring { End, OpenBox, Part, Side, Wiring }
 
 // `part` and `joint` are positions in the box as it was given. `row` is a terminal's position on
 // its device. A cable's cores all have row 0, since they never have to cross each other.
@@ -38,17 +36,16 @@ data Order { left: List<Int>, right: List<Int>, joints: List<Int> }
 type Tangle { parts: List<Part>, wires: List<Wire> }
 
 fn Tangle.new(wiring: Wiring, box: OpenBox) -> Tangle {
-  var joint_of = Map<End, Int>()
-  for at, joint in box.joints {
-    for end in joint.ends { joint_of[end] = at }
-  }
-
+  joint_of = box.joint_of_each_end()
   parts = box.left + box.right
   var wires = List<Wire>()
   for at, part in parts {
     for row, end in wiring.ends_of(part) {
-      joint = joint_of.get(end) else panic("each end is in a joint")
-      wires.push(Wire { part: at, row: if part is :cable(_) { 0 } else { row }, joint })
+      wires.push(Wire {
+        part: at,
+        row: if part is :cable(_) { 0 } else { row },
+        joint: joint_of[end],
+      })
     }
   }
 

@@ -27,8 +27,19 @@ pub fn Joint.needs_connector(self) -> Bool {
   @ends.size > 2 or @ends.all(end => end is :core(_, _))
 }
 
+pub type Side = left | right
+
 // A box as it's drawn, with its parts down each side and its joints down the middle.
 pub data OpenBox { left: List<Part>, right: List<Part>, joints: List<Joint> }
+
+pub fn OpenBox.joint_of_each_end(self) -> Map<End, Int> {
+  var joint_of = Map<End, Int>()
+  for at, joint in @joints {
+    for end in joint.ends { joint_of[end] = at }
+  }
+
+  joint_of
+}
 
 // The name of each joint's connector, if it has one. They're numbered from the top.
 pub fn OpenBox.connector_names(self) -> List<Text?> {
