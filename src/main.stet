@@ -1,4 +1,4 @@
-// The command: reads a plan, and prints the wiring that it needs.
+// The command: reads a plan, prints the wiring that it needs, and draws it.
 import cli
 import io
 import system
@@ -6,13 +6,16 @@ import ./design { design }
 import ./plan { Plan }
 import ./reader
 import ./report
+import ./sheet
+import ./wiring { Wiring }
 
 // Works out the wiring of a houseboat's lamps and switches.
 data Options {
   plan: cli.FileOrDash,  // the boxes, cables, switches and lamps, or - for standard input
+  svg: cli.File?,        // also save a drawing of the opened boxes
 }
 
-Options is cli.Cli { plan as "PLAN" }
+Options is cli.Cli { plan as "PLAN", svg as "--svg FILE" }
 
 table Exit    | code: u8 {
   short_cable | 1
@@ -34,8 +37,21 @@ fn read_plan(file: cli.FileOrDash) -> Plan {
   }
 }
 
+fn save_drawing(wiring: Wiring, file: cli.File, plan: cli.FileOrDash) {
+  {
+    if plan.path() is some(source) and io.is_same_file(source, file.path()) {
+      fail Problem { exit: :bad_input, message: "the drawing would overwrite the plan" }
+    }
+
+    io.save_or_print(file.path(), add => add(sheet.draw(wiring)))
+  } catch io.Error(e) {
+    fail Problem { exit: :lost_output, message: "the drawing wasn't saved: {e}" }
+  }
+}
+
 fn run(options: Options) {
   wiring = design(read_plan(options.plan))
+  if options.svg is some(file) { save_drawing(wiring, file, options.plan) }
   io.with_stdout(print => print(report.report(wiring))) catch e {
     fail Problem { exit: :lost_output, message: "the list is incomplete: {e}" }
   }

@@ -1,5 +1,5 @@
 // These tests run the real main on a simulated machine.
-import server/scenarios { CommandResult, run_command, start_command, write_file }
+import server/scenarios { CommandResult, read_file, run_command, start_command, write_file }
 
 const hall = """
   box panel ceiling door bed
@@ -100,6 +100,40 @@ test "a plan that can't be read exits with 2" with scenarios {
     expect run_command("-", input: "box a\nsupply in b")
       == refusal("line 2: there's no box named 'b'")
     expect run_command("--help").stdout.contains("usage")
+  })
+}
+
+test "saves a drawing, even if a cable is flagged" with scenarios {
+  with_tool(() => {
+    expect run_command("hall --svg hall.svg") == run_command("hall")
+    drawing = read_file("hall.svg") else panic("the drawing was saved")
+    expect drawing.starts_with("<svg") and not drawing.contains("cable short")
+
+    short = hall.replace("door cores 3+E", "door cores 2+E")
+    expect run_command("- --svg hall.svg", input: short).exit_code == 1
+    expect read_file("hall.svg")?.count("cable short") == 2
+  })
+}
+
+test "a name can't add markup to the drawing" with scenarios {
+  with_tool(() => {
+    expect run_command("- --svg hall.svg", input: hall.replace("door", "<b>&")).exit_code == 0
+    drawing = read_file("hall.svg") else panic("the drawing was saved")
+    expect drawing.contains("&lt;b&gt;&amp;") and not drawing.contains("<b>")
+  })
+}
+
+test "the drawing never replaces the plan" with scenarios {
+  with_tool(() => {
+    expect run_command("hall --svg ./hall") == refusal("the drawing would overwrite the plan")
+    expect read_file("hall") == hall
+  })
+}
+
+test "a drawing that can't be saved exits with 3" with scenarios {
+  with_tool(() => {
+    ran = run_command("hall --svg nowhere/hall.svg")
+    expect ran.exit_code == 3 and ran.stderr.starts_with("houseboat: the drawing wasn't saved")
   })
 }
 
