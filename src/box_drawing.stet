@@ -2,11 +2,12 @@
 // its inside.
 import markup
 import unicode
-import ./circuit { Net }
+import ./circuit { Net, Pin }
 import ./colors { Insulation }
 import ./layout { Layout, PlacedJoint, PlacedPart, Wire, lay_out, pitch }
 import ./plan { BoxId }
 import ./report { device_name, is_missing, is_short, net_name }
+import ./symbols { draw_symbol }
 import ./wiring { Device, End, Joint, Part, Side, Wiring }
 
 // The width of a text in a monospace font of this size, whose letters are 0.6 of that wide.
@@ -200,24 +201,30 @@ fn Painter.cable(self, id: Size, placed: PlacedPart) -> Html {
     """
 }
 
-fn Painter.device(self, placed: PlacedPart) -> Html {
+fn Painter.device(self, device: Device, placed: PlacedPart) -> Html {
   x = @columns.part
   width = @columns.wall - 10 - x
   print = draw_print(print_on(@wiring, @box, placed.part), x + 10, placed.top + 17)
+  var heights = Map<Pin, Int>()
+  for row, end in placed.rows {
+    :pin(_, pin) = end else panic("a device's ends are its terminals")
+    heights[pin] = placed.y_of(row)
+  }
+
   screws = List<Html>.filled_by(placed.rows.size, row => {
     "<circle class='screw' cx='{x}' cy='{placed.y_of(row)}' r='5'/>"
   })
 
   """
     <rect class="body" x="{x}" y="{placed.top}" width="{width}" height="{placed.height()}" rx="7"/>
-    {print}{screws}
+    {print}<g transform="translate({x} 0)">{draw_symbol(device, heights)}</g>{screws}
     """
 }
 
 fn Painter.part(self, placed: PlacedPart) -> Html {
   body = match placed.part {
     :cable(id) => @cable(id, placed)
-    :device(_) => @device(placed)
+    :device(device) => @device(device, placed)
   }
 
   tags =

@@ -10,6 +10,12 @@
   .cable text { fill: #ffffff }
   .short .sheath { fill: #b3161c; stroke: #6b0a0e }
   .body { fill: #ffffff; stroke: #566070; stroke-width: 1.5 }
+  .symbol, .bulb, .source { fill: none; stroke: #3a424c; stroke-width: 1.5 }
+  .bulb { fill: #ffe98a }
+  .source { fill: #dcecfb }
+  .stud { fill: #3a424c }
+  .contact { stroke: #20262e; stroke-width: 3; stroke-linecap: round }
+  .open { stroke-width: 1.2; stroke-dasharray: 3 4 }
   .connector { fill: #fbe9c8; stroke: #a8742a; stroke-width: 1.5 }
   .bar { fill: #d9b659 }
   .caption { font-size: 10px; text-anchor: middle }
