@@ -115,6 +115,20 @@ test "saves a drawing, even if a cable is flagged" with scenarios {
   })
 }
 
+test "the drawing lists the cables, and has a key to the colors" with scenarios {
+  with_tool(() => {
+    plan = hall.replace("door cores 3+E", "door cores 2+E") + "\ncolor feed red/white"
+    listed = run_command("- --svg hall.svg", input: plan).stdout.lines()
+    drawing = read_file("hall.svg") else panic("the drawing was saved")
+    for row in listed[1..6] { expect drawing.contains(">{row.trim()}</text>") }
+    expect drawing.lines()
+        .filter(line => line.contains("'flagged'"))
+        .map(line => line.contains(">B "))
+      == [true]
+    expect drawing.contains(">feed: red/white<")
+  })
+}
+
 test "a name can't add markup to the drawing" with scenarios {
   with_tool(() => {
     expect run_command("- --svg hall.svg", input: hall.replace("door", "<b>&")).exit_code == 0

@@ -1,6 +1,8 @@
-// The whole SVG drawing.
+// The whole SVG drawing: the list of cables and a key, and below them the boxes.
 import markup
-import ./box_drawing { Card, Columns, draw_box }
+import ./box_drawing { Columns, draw_box, draw_wire, text_width }
+import ./colors { Role }
+import ./report { cable_table, is_short }
 import ./wiring { Wiring }
 
 const style: Html = embed "style.html"
@@ -10,13 +12,69 @@ fn placed_at(x: Int, y: Int, markup: Html) -> Html {
   "<g transform='translate({x} {y})'>{markup}</g>\n"
 }
 
+const line_height = 19
+
+// A title, and lines of text below it.
+data Panel { width: Int, height: Int, markup: Html }
+
+fn line_y(line: Int) -> Int { 44 + line * line_height }
+
+fn panel(title: Str, lines: [Html], width: Int) -> Panel {
+  Panel {
+    width,
+    height: line_y(lines.size),
+    markup: "<text class='title' y='21'>{title}</text>{lines}",
+  }
+}
+
+fn cable_panel(wiring: Wiring) -> Panel {
+  rows = cable_table(wiring)
+  lines = List<Html>.filled_by(rows.size, at => {
+    class = if at == 0 {
+      "note"
+    } else if is_short(wiring.plan.cables[at - 1], wiring.fills[at - 1]) {
+      "flagged"
+    } else {
+      "row"
+    }
+
+    "<text class='{class}' y='{line_y(at)}' xml:space='preserve'>{rows[at]}</text>\n"
+  })
+
+  width = rows.map(row => text_width(row, 12)).max() else panic("the table has a heading")
+  panel("Cables", lines, width)
+}
+
+fn key_panel(wiring: Wiring) -> Panel {
+  colors = wiring.plan.colors
+  var lines = List<Html>()
+  for role in Role.all {
+    if role == :protective and not wiring.plan.supply.is_earthed { continue }
+    insulation = colors.of_role(role)
+    y = line_y(lines.size)
+    sample = draw_wire("M0 {y - 4} H49", insulation, false)
+    lines.push("{sample}<text x='62' y='{y}'>{role.label}: {insulation.label()}</text>\n")
+  }
+
+  y = line_y(lines.size)
+  sample = draw_wire("M0 {y - 4} H49", colors.of_role(:feed), true)
+  lines.push("{sample}<text x='62' y='{y}'>needs a core that its cable lacks</text>\n")
+  lines.push(
+    "<text class='note' y='{line_y(lines.size)}'>Switches are drawn with every lamp off.</text>"
+  )
+  panel("Key", lines, 320)
+}
+
 pub fn draw(wiring: Wiring) -> Text {
   columns = Columns(wiring)
+  cables = cable_panel(wiring)
+  key = key_panel(wiring)
   stride = 2 * columns.edge + margin
 
   // A box is about twice as wide as it's high, so this many stacks make a roughly square sheet.
   stack_count = min(wiring.boxes.size, max((wiring.boxes.size / 2).isqrt(), 2))
-  var bottoms = List.filled(stack_count, margin), cards = List<Html>()
+  var bottoms = List.filled(stack_count, margin + max(cables.height, key.height))
+  var cards = List<Html>()
   for id in 0..wiring.boxes.size {
     card = draw_box(wiring, id, columns)
     stack = bottoms.find_min_by(bottom => bottom) else panic("a plan has a box")
@@ -24,12 +82,15 @@ pub fn draw(wiring: Wiring) -> Text {
     bottoms[stack] += card.height + margin
   }
 
-  width = margin + stack_count * stride
+  left = margin + columns.edge - columns.wall
+  key_x = left + max(stride, cables.width + margin)
+  panels = [placed_at(left, margin, cables.markup), placed_at(key_x, margin, key.markup)]
+  width = margin + max(stack_count * stride, key_x + key.width)
   height = bottoms.max() else panic("a plan has a box")
   svg: Html = """
     <svg xmlns="http://www.w3.org/2000/svg" width="{width}" height="{height}" viewBox="0 0 {width} {height}">
     {style}<rect class="paper" width="{width}" height="{height}"/>
-    {cards}</svg>
+    {panels}{cards}</svg>
 
     """
   svg.xml()

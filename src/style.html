@@ -4,6 +4,7 @@
   .title { font-size: 18px; font-weight: bold }
   .name { font-weight: bold }
   .note { fill: #566070 }
+  .flagged { fill: #b3161c; font-weight: bold }
   .wall { fill: #e6eaed; stroke: #7d8894; stroke-width: 5 }
   .screw { fill: #d9b659; stroke: #6d5617; stroke-width: 1 }
   .sheath { fill: #4a535e; stroke: #272d34; stroke-width: 1.5 }
