@@ -18,3 +18,23 @@
 4. Every cable with too few conductors is flagged, and no other cable is.
 5. Conductors run only in the cables that I listed, and each is connected at both ends.
 6. The drawing shows the same connections as the list, and sorting its wires changes none of them.
+
+## Other rules
+- Routing looks first for the fewest missing conductors, and then for the least wire. A cable with
+  no length counts as 1 m. A length is from 0.01 to 10,000 m, with at most two decimals.
+- A lamp's switches are chained in the order that routes best, or as listed if none is better.
+- Lamps share one feed and one return in a cable. Switches break the feed, and never the return.
+- On an earthed supply, each cable that's used has a protective conductor, and so does each lamp and
+  switch. A cable with no protective core is flagged if it's used, even if it has cores to spare.
+- A cable that isn't needed is listed as "not used", and isn't drawn in its boxes. Nor are spare
+  cores.
+- A short cable is drawn with all that it needs, and its highest-numbered cores are the missing ones.
+- A wire's color goes by its job, so a core of another color is taken to be sleeved. `grey` and
+  `purple` are accepted too. Two jobs may share a color, but none may share the protective one's,
+  even on an unearthed supply.
+- A plan has one supply and at least one lamp. It's refused, at the first mistake that's found, if
+  a switch works no lamp, or if no cables lead from the supply to a lamp or a switch.
+- Names are case-sensitive. Boxes, cables, switches and lamps each have their own, so a lamp may
+  be named after its box. A lamp can't be in a box named `by`.
+- The plan `-` is read from standard input. `--svg` replaces its file, unless that's the plan.
+- The same plan always gives the same list and drawing.
