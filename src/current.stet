@@ -48,8 +48,11 @@ pub proof fn a_switch_changes_its_lamp_and_no_other(
   claim (is_live(after, :switched(watched)) != is_live(before, :switched(watched)))
     == (watched == lamp)
 
+  // Both before and after, the lamp shows whether an odd number of its switches are flipped.
   lit_when_odd(before, watched)
-  lit_when_odd(after, watched)
+  lit_when_odd(after, watched)  // It's the same rule, for the new positions.
+
+  // One flip changes that number by one.
   count_with(before[lamp], index, not before[lamp][index], is_flipped => is_flipped)
 }
 

@@ -179,6 +179,8 @@ const max_permuted_switches = 5
 fn Router.chains_to_try(self, switches: [Switch]) -> List<List<Switch>> {
   if switches.size <= max_permuted_switches { return permutations(switches) }
   lengths = @loads.map(load => u32(load.length))
+
+  // allow(slow-guard): The guard looks at the one starting box.
   distances = switches.map(switch => @network.shortest_paths([switch.box], lengths))
   List.filled_by(switches.size, first => nearest_first(switches, distances, first))
 }
