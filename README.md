@@ -68,7 +68,8 @@ are joined exactly as that circuit says, with no loose end.
 the supply are which; the printed list, its flags and the exit code; and the drawing. Random boats
 have their switches flipped on a simulated bench, and their drawings traced wire by wire.
 
-Routing and sorting are searches that don't try everything. They match an exhaustive search on the
-small boats and boxes in the tests. But where routes form rings, or a lamp has more than five
-switches, a cable might be flagged although some other wiring would fit. A boat of 30 boxes takes a
-tenth of a second, and one of 300 boxes with cables that are too small takes half a minute.
+Routing and sorting are searches that don't try everything. On the small boats in the tests, they
+find a wiring that fits whenever there is one, and the fewest crossings for each small box. But where
+routes form rings, or a lamp has more than five switches, a cable might be flagged although some
+other wiring would fit. A boat of 30 boxes takes a tenth of a second, and one of 300 boxes with
+cables that are too small takes half a minute.
