@@ -50,3 +50,25 @@ fn random_cable(edit rng: random.Rng, id: Int, from: Size, to: Size) -> Cable {
     length: Meters.units(rng.between(50, 900)),
   }
 }
+
+// The plan as the electrician would write it, with the usual colors.
+pub fn written(plan: Plan) -> Text {
+  boxes = plan.boxes
+  earthing = if plan.supply.is_earthed { "" } else { " unearthed" }
+  var text = "box {boxes.join(" ")}\nsupply in {boxes[plan.supply.box]}{earthing}\n"
+  for cable in plan.cables {
+    text.add("cable {cable.name} from {boxes[cable.from]} to {boxes[cable.to]}")
+    if cable.cores is some(cores) { text.add(" cores {cores.label()}") }
+    if cable.length is some(length) { text.add(" length {length}") }
+    text.add("\n")
+  }
+
+  for lamp in plan.lamps {
+    for switch in lamp.switches { text.add("switch {switch.name} in {boxes[switch.box]}\n") }
+    places = lamp.boxes.map(box => boxes[box]).join(" ")
+    switches = lamp.switches.map(switch => switch.name).join(" ")
+    text.add("lamp {lamp.name} in {places} by {switches}\n")
+  }
+
+  text
+}

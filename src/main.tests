@@ -1,5 +1,7 @@
 // These tests run the real main on a simulated machine.
 import server/scenarios { CommandResult, read_file, run_command, start_command, write_file }
+import ./bench
+import ./boats
 
 const hall = """
   box panel ceiling door bed
@@ -85,6 +87,17 @@ test "a missing core is marked in both its boxes, and E stays protective" with s
     expect lines.count(line => line.contains("B:3 (MISSING)")) == 2
     expect lines.count(line => line.contains("B:E") and line.contains("protective")) == 2
   })
+}
+
+test "a boat that's wired from the printed list works as planned" (seed: u32) with scenarios {
+  plan = boats.written(boats.random_boat(seed, max_lamps: 3, max_switches: 6))
+  with_tool(() => bench.wire_and_try(plan, run_command("-", input: plan)))
+}
+
+const kingfisher: Str = embed "../examples/kingfisher.plan"
+
+test "the example works when it's wired from the printed list" with scenarios {
+  with_tool(() => bench.wire_and_try(kingfisher, run_command("-", input: kingfisher)))
 }
 
 fn refusal(message: Str) -> CommandResult {

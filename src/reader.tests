@@ -1,3 +1,5 @@
+import ./boats
+
 const hall = """
   box panel ceiling door
   supply in panel
@@ -24,6 +26,11 @@ test "reads each part of a plan" {
     ],
     lamps: [Lamp { name: "hall", boxes: [1], switches: [Switch { name: "entry", box: 2 }] }],
   }
+}
+
+test "any boat reads back as it was written" (seed: u32) {
+  plan = boats.random_boat(seed, max_lamps: 4, max_switches: 4)
+  expect read(boats.written(plan)) == plan
 }
 
 test "a name can be used before its line, in a file from any editor" {
