@@ -1,6 +1,8 @@
 #!/usr/bin/env python3
 # Runs the built program, $PROGRAM, on random boats and on a very large one. It follows each wire of
 # the drawing by its coordinates, as a reader's eye would, and compares what it finds with the list.
+# Then it builds the circuit from the drawing alone, contacts and all, and tries the switches.
+import collections
 import os
 import random
 import re
@@ -45,7 +47,7 @@ def of_class(parent, name):
 
 def ends_of(path):
     (_, first), *rest = [(letter, [int(n) for n in numbers.split()])
-                         for letter, numbers in re.findall(r"([MHCA])([-\d ]+)", path)]
+                         for letter, numbers in re.findall(r"([MHCAL])([-\d ]+)", path)]
     x, y = first
     for letter, numbers in rest:
         x, y = (numbers[0], y) if letter == "H" else numbers[-2:]
@@ -82,6 +84,8 @@ def drawn_joints(box):
             assert left < x < right and top < y < bottom
         for wire in wires:
             paths = of_class(wire, "insulation") + of_class(wire, "stripe")
+            is_missing = any("MISSING" in names.get(point, "") for point in ends_of(paths[0].get("d")))
+            assert bool(of_class(wire, "gaps")) == is_missing
             for point in ends_of(paths[0].get("d")):
                 if point in holes:
                     holes.remove(point)
@@ -93,13 +97,116 @@ def drawn_joints(box):
     return sorted(joints)
 
 
+def distance(point, line):
+    point, start, end = (complex(*p) for p in [point, *line])
+    along = min(max(((point - start) / (end - start)).real, 0), 1)
+    return abs(start + along * (end - start) - point)
+
+
+# The terminals that a part's symbol is wired to, by the point where each one's lead ends.
+def leads(part, names):
+    [symbol] = [node for node in part if node.get("transform")]
+    left = int(re.fullmatch(r"translate\((\d+) 0\)", symbol.get("transform"))[1])
+    return {(int(x), int(y)): names[left, int(y)]
+            for path in symbol.findall("{*}path[@class='symbol']")
+            for y, x in re.findall(r"M0 (\d+) H(\d+)", path.get("d"))}
+
+
+# The pairs of terminals that a switch joins as it's drawn, and those that it joins once flipped.
+def contacts(part, names):
+    studs, pairs = leads(part, names), {"contact": [], "contact open": []}
+    for contact in of_class(part, "contact"):
+        line = ends_of(contact.get("d"))
+        pairs[contact.get("class")].append([studs[point] for point in line])
+        for x, y in studs.keys() - line:
+            assert all(distance((at, y), line) > 6 for at in range(x + 1)), "it touches a third lead"
+    return pairs["contact"], pairs["contact open"]
+
+
+# An end is a box and a name, as ("door", "switch entry:L1"), and a cable's core has one in each box.
+class Circuit:
+    def __init__(self, boxes):
+        self.joints, self.cores, self.switches, self.loads = [], [], {}, {}
+        for title, box in boxes.items():
+            self.joints += [[(title, end) for end, _ in ends] for _, ends in drawn_joints(box)]
+            for part in of_class(box, "part"):
+                self.add_part(title, part, terminals(box))
+        assert all([far, near] in self.cores for near, far in self.cores), "a core has a loose end"
+
+    def add_part(self, title, part, names):
+        name = of_class(part, "name")[0].text
+        if of_class(part, "sheath"):
+            other = of_class(part, "note")[0].text.removeprefix("to ")
+            cores = [end for end in names.values() if end.startswith(f"{name}:")]
+            self.cores += [[(title, core), (other, core)] for core in cores]
+        elif of_class(part, "contact"):
+            self.switches[title, name] = contacts(part, names)
+        else:
+            assert of_class(part, "source" if name == "supply" else "bulb")
+            pins = [(title, end) for end in leads(part, names).values() if not end.endswith(":E")]
+            self.loads[title, name] = pins
+
+    def reached(self, start, flipped):
+        closed = [[(title, end) for end in pair] for (title, name), pairs in self.switches.items()
+                  for pair in pairs[(title, name) in flipped]]
+        neighbors = collections.defaultdict(list)
+        for ends in self.joints + self.cores + closed:
+            for end in ends:
+                neighbors[end] += ends
+        seen, due = set(), [start]
+        while due:
+            if (end := due.pop()) not in seen:
+                seen.add(end)
+                due += neighbors[end]
+        return seen
+
+    # The fittings that have the supply across them.
+    def lit(self, flipped):
+        live, returned = (self.reached(end, flipped) for end in self.loads["b0", "supply"])
+        assert not live & returned and not any(":E" in name for _, name in live | returned)
+        return {load for load, (line, neutral) in self.loads.items()
+                if load[1] != "supply" and line in live and neutral in returned}
+
+
+# Every lamp is off as it's drawn, and each flip changes the fittings that the plan gives that switch.
+def try_switches(plan, circuit):
+    box_of, fittings_of = dict(re.findall(r"switch (\S+) in (\S+)", plan)), {}
+    for lamp, boxes, switches in re.findall(r"lamp (\S+) in (.+) by (.+)", plan):
+        for switch in switches.split():
+            fittings_of[box_of[switch], f"switch {switch}"] = {(box, f"lamp {lamp}") for box in boxes.split()}
+    assert circuit.switches.keys() == fittings_of.keys()
+    flips, flipped, lit = list(fittings_of) * 2, set(), set()
+    random.Random(plan).shuffle(flips)
+    assert not circuit.lit(flipped), plan
+    for switch in flips:
+        flipped ^= {switch}
+        lit ^= fittings_of[switch]
+        assert circuit.lit(flipped) == lit, plan
+
+
+# A cable is red just if it lacks a core, and it and each switch are labeled as they're listed.
+def check_labels(boxes, listing):
+    rows = {row[0]: row for row in map(str.split, listing.split("\n\n")[0].splitlines()[2:])}
+    kinds = dict(re.findall(r"> (\S+) \((\S+)\)", listing))
+    for part in [part for box in boxes.values() for part in of_class(box, "part")]:
+        name, notes = of_class(part, "name")[0].text, [note.text for note in of_class(part, "note")]
+        if of_class(part, "sheath"):
+            needs, has, verdict = rows[name][4:7]
+            assert notes[1] == (f"needs {needs}" if has == "-" else f"needs {needs}, has {has}")
+            assert bool(of_class(part, "short")) == bool(of_class(part, "missing")) == (verdict == "TOO")
+        elif of_class(part, "contact"):
+            assert notes == [kinds[name.removeprefix("switch ")]]
+
+
 def check(plan):
     ran = subprocess.run([os.environ["PROGRAM"], "-", "--svg", "boat.svg"],
                          input=plan, capture_output=True, text=True)
     assert ran.returncode == int("MISSING" in ran.stdout), ran.stderr
-    boxes = of_class(ElementTree.parse("boat.svg").getroot(), "box")
-    drawn = {of_class(box, "title")[0].text: drawn_joints(box) for box in boxes}
-    assert drawn == listed_joints(ran.stdout), plan
+    sheet = ElementTree.parse("boat.svg").getroot()
+    boxes = {of_class(box, "title")[0].text: box for box in of_class(sheet, "box")}
+    assert {title: drawn_joints(box) for title, box in boxes.items()} == listed_joints(ran.stdout), plan
+    check_labels(boxes, ran.stdout)
+    try_switches(plan, Circuit(boxes))
 
 
 for seed in range(100):
