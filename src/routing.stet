@@ -4,77 +4,24 @@
 // It looks first for the fewest missing conductors, and then for the least wire.
 import graph
 import random
-import ./circuit { Net }
-import ./fill { Fill, shortage }
-import ./plan { BoxId, Cable, Cores, Lamp, Plan, Switch, network }
+import ./cost { Cost, Tariff }
+import ./fill { Fill }
+import ./legs { Bundle, Leg, Run, legs_of }
+import ./plan { BoxId, Lamp, Plan, Switch, network }
 
-// Nets that run side by side. Lamps share the feed and the return, and a lamp's fittings share its
-// switched conductor, so a cable holds each bundle only once.
-type Bundle = feed | supply_return | switched(lamp: Int) | links(lamp: Int, gap: Int)
-
-fn Bundle.nets(self) -> List<Net> {
-  match self {
-    :feed => [:feed]
-    :supply_return => [:supply_return]
-    :switched(lamp) => [:switched(lamp)]
-    :links(lamp, gap) => [:link(lamp, gap, :a), :link(lamp, gap, :b)]
-  }
-}
-
-// A connection that a lamp needs between two boxes, which may be the same box.
-data Leg { lamp: Int, bundle: Bundle, from: BoxId, to: BoxId }
-
-fn legs_of(lamp: Lamp, id: Int, supply: BoxId) -> List<Leg> {
-  stops = lamp.switches.map(switch => switch.box)
-  var legs: List<Leg> = [Leg { lamp: id, bundle: :feed, from: supply, to: stops[0] }]
-  for gap in 1..stops.size {
-    legs.push(Leg { lamp: id, bundle: :links(id, gap), from: stops[gap - 1], to: stops[gap] })
-  }
-
-  for box in lamp.boxes {
-    legs.push(Leg { lamp: id, bundle: :switched(id), from: stops[stops.size - 1], to: box })
-    legs.push(Leg { lamp: id, bundle: :supply_return, from: supply, to: box })
-  }
-
-  legs
-}
-
-// A leg, and the cables that it passes through.
-data Run { leg: Leg, cables: List<u32> }
-
-// Costs are in centimeters of conductor. A missing conductor costs more than any detour, and the
-// three that one leg can add to a cable still fit in the u32 that the search takes.
-const missing_conductor_cost = 1_000_000_000
-const unmeasured_length = 100
-
-fn length_of(cable: Cable) -> Int { cable.length?.units else unmeasured_length }
+// A path is searched for by a single price, in centimeters of conductor. A missing conductor costs
+// more than any detour, and the three that one leg can add to a cable still fit in a u32.
+const missing_conductor_price = 1_000_000_000
 
 // What has been laid in one cable: how many runs of each bundle, and the working cores they take.
-type Load {
-  cable: Cable,
-  length: Int,
-  is_earthed: Bool,
-  runs: Map<Bundle, Int> = Map(),
-  working: Size = 0,
-}
+type Load { tariff: Tariff, runs: Map<Bundle, Int> = Map(), working: Size = 0 }
 
-// On an earthed supply, each cable that's used has a protective conductor too.
-fn Load.needs(self, working: Size) -> Cores {
-  Cores { working, has_protective: @is_earthed and working > 0 }
-}
+fn Load.cost(self) -> Cost { @tariff.cost(@working) }
 
-fn Load.missing_with(self, working: Size) -> Int {
-  if @cable.cores is some(cores) { shortage(@needs(working), cores).count() } else { 0 }
-}
-
-fn Load.cost_with(self, working: Size) -> Int {
-  @missing_with(working) * missing_conductor_cost + @needs(working).count() * @length
-}
-
-fn Load.cost(self) -> Int { @cost_with(@working) }
-
-fn Load.extra_cost(self, bundle: Bundle, width: Size) -> u32 {
-  if @runs.has(bundle) { 0 } else { u32(@cost_with(@working + width) - @cost()) }
+fn Load.price(self, bundle: Bundle, width: Size) -> u32 {
+  if @runs.has(bundle) { return 0 }
+  extra = @tariff.cost(@working + width).minus(@cost())
+  u32(extra.missing * missing_conductor_price + extra.wire)
 }
 
 fn Load.add(edit self, bundle: Bundle) {
@@ -96,7 +43,7 @@ fn Load.fill(self) -> Fill {
     fill.add(net)
   }
 
-  if @needs(@working).has_protective { fill.add(:protective) }
+  if @tariff.needs(@working).has_protective { fill.add(:protective) }
   fill
 }
 
@@ -109,16 +56,15 @@ fn Router.new(plan: Plan) -> Router {
     for leg in legs_of(lamp, id, plan.supply.box) { runs.push(Run { leg, cables: [] }) }
   }
 
-  is_earthed = plan.supply.is_earthed
-  loads = plan.cables.map(cable => Load { cable, length: length_of(cable), is_earthed })
+  loads = plan.cables.map(cable => Load { tariff: Tariff(cable, plan.supply.is_earthed) })
   Router { network: network(plan.boxes.size, plan.cables), loads, runs }
 }
 
 // The cheapest way to add a leg to what has been laid.
 fn Router.find_run(self, leg: Leg) -> Run {
   width = leg.bundle.nets().size
-  costs = @loads.map(load => load.extra_cost(leg.bundle, width))
-  path = @network.shortest_path(leg.from, leg.to, costs)
+  prices = @loads.map(load => load.price(leg.bundle, width))
+  path = @network.shortest_path(leg.from, leg.to, prices)
     else panic("the reader refuses a box that the supply can't reach")
   Run { leg, cables: path.edges }
 }
@@ -137,7 +83,11 @@ fn Router.lay_cheapest(edit self, leg: Leg) -> Run {
   run
 }
 
-fn Router.cost(self) -> Int { @loads.sum(load => load.cost()) }
+fn Router.cost(self) -> Cost {
+  var total = Cost {}
+  for load in @loads { total = total.plus(load.cost()) }
+  total
+}
 
 // Replaces the runs at these positions by runs for these legs, if that lowers the cost.
 fn Router.try_instead(edit self, positions: [Int], legs: [Leg]) -> Bool {
@@ -178,7 +128,7 @@ const max_permuted_switches = 5
 
 fn Router.chains_to_try(self, switches: [Switch]) -> List<List<Switch>> {
   if switches.size <= max_permuted_switches { return permutations(switches) }
-  lengths = @loads.map(load => u32(load.length))
+  lengths = @loads.map(load => u32(load.tariff.length))
 
   // allow(slow-guard): The guard looks at the one starting box.
   distances = switches.map(switch => @network.shortest_paths([switch.box], lengths))
@@ -224,9 +174,10 @@ fn Router.lay_in_order(edit self) {
 fn Router.lay_at_random(edit self, edit rng: random.Rng) {
   var order = List.filled_by(@runs.size, at => at)
   rng.shuffle(edit order)
-  for edit load in @loads { load.length = rng.between(1, 1000) }
+  lengths = @loads.map(load => load.tariff.length)
+  for edit load in @loads { load.tariff.length = rng.between(1, 1000) }
   for at in order { @lay_at(at) }
-  for edit load in @loads { load.length = length_of(load.cable) }
+  for id, edit load in @loads { load.tariff.length = lengths[id] }
 }
 
 data Attempt { routed: Routed, missing: Int }
@@ -241,7 +192,7 @@ fn Router.improve(take self, take plan: Plan) -> Attempt {
 
   Attempt {
     routed: Routed { plan, fills: @loads.map(load => load.fill()) },
-    missing: @loads.sum(load => load.missing_with(load.working)),
+    missing: @cost().missing,
   }
 }
 
