@@ -4,8 +4,7 @@
 // the floors together cost no more than any choice that's left.
 import ./cost { Cost, Tariff }
 
-// The working conductors in one cable. Each demand has its `own`, but all share a feed and a
-// return.
+// The working conductors in one cable: a demand's own, and the feed and the return that all share.
 pub data Usage { own: u32 = 0, has_feed: Bool = false, has_return: Bool = false }
 
 fn Usage.working(self) -> Size { Int(@own) + Int(@has_feed) + Int(@has_return) }
@@ -132,10 +131,8 @@ fn Search.narrow(edit self, take open: Open) -> List<List<Prospect>>? {
 
 // The demand to settle next is the one that stands to lose most if it can't have its best way.
 fn most_pressing(hopeful: [List<Prospect>]) -> Int? {
-  List
-    .filled_by(hopeful.size, demand => demand)
-    .filter(demand => hopeful[demand].size > 1)
-    .max_by(demand => hopeful[demand][1].at_least)
+  demands = List.filled_by(hopeful.size, demand => demand)
+  demands.filter(demand => hopeful[demand].size > 1).max_by(demand => hopeful[demand][1].at_least)
 }
 
 fn Search.explore(edit self, take open: Open) {
@@ -153,17 +150,22 @@ fn Search.explore(edit self, take open: Open) {
   }
 }
 
-// The positions of the ways that are worth trying. One is left out if another fits within it.
-fn Search.frugal_ways(edit self, ways: [Way]) -> List<Int> {
+// Leaves out each way that an earlier one fits within, since that one is never worse.
+fn Search.frugal_ways(edit self, demand: Int, hopeful: [Prospect]) -> List<Int> {
   var kept = List<Int>()
-  for at, way in ways {
-    @budget.spend(kept.size)
-    if kept.any(other => ways[other].fits_within(way)) { continue }
-    kept.retain(other => not way.fits_within(ways[other]))
-    kept.push(at)
+  for prospect in hopeful {
+    ways = @demands[demand]
+    better = kept.find_where(other => ways[other].fits_within(ways[prospect.way]))
+    @budget.spend(better else kept.size)
+    if better is none { kept.push(prospect.way) }
   }
 
   kept
+}
+
+fn Search.run(edit self) {
+  hopeful = @narrow(@demands.map(ways => List.filled_by(ways.size, way => way))) else return
+  @explore(List.filled_by(hopeful.size, demand => @frugal_ways(demand, hopeful[demand])))
 }
 
 // `ways` has the position of the way for each demand, or is none if nothing beat the given cost. If
@@ -174,9 +176,7 @@ pub fn choose(tariffs: [Tariff], demands: [List<Way>], to_beat: Cost, budget: Bu
   require not demands.is_empty(), demands.all(ways => not ways.is_empty())
 
   var search = Search { tariffs, demands, budget, to_beat }
-  search.explore(demands.map(ways => search.frugal_ways(ways))) catch _ {
-    return Choice { ways: search.best, is_settled: false }
-  }
+  search.run() catch _ { return Choice { ways: search.best, is_settled: false } }
 
   Choice { ways: search.best, is_settled: true }
 }

@@ -1,13 +1,17 @@
 // Derives the conductors that each lamp needs, and chooses the cables that they run in.
 //
 // It lays each lamp in turn, and then takes up parts and lays them again for as long as that helps.
-// It looks first for the fewest missing conductors, and then for the least wire.
+// That gives the search in wirings.stet a good cost to beat, and a wiring to fall back on. Both
+// look first for the fewest missing conductors, and then for the least wire.
 import graph
 import random
+import ./choice { Budget }
 import ./cost { Cost, Tariff }
 import ./fill { Fill }
 import ./legs { Bundle, Leg, Run, legs_of }
+import ./orders { max_permuted_switches, nearest_first, permutations }
 import ./plan { BoxId, Lamp, Plan, Switch, network }
+import ./wirings { Laying, find_better }
 
 // A path is searched for by a single price, in centimeters of conductor. A missing conductor costs
 // more than any detour, and the three that one leg can add to a cable still fit in a u32.
@@ -53,7 +57,9 @@ type Router { network: graph.Network, loads: List<Load>, runs: List<Run> }
 fn Router.new(plan: Plan) -> Router {
   var runs = List<Run>()
   for id, lamp in plan.lamps {
-    for leg in legs_of(lamp, id, plan.supply.box) { runs.push(Run { leg, cables: [] }) }
+    for leg in legs_of(id, lamp.switches, lamp.boxes, plan.supply.box) {
+      runs.push(Run { leg, cables: [] })
+    }
   }
 
   loads = plan.cables.map(cable => Load { tariff: Tariff(cable, plan.supply.is_earthed) })
@@ -118,13 +124,11 @@ fn Router.reroute_bundles(edit self) {
 fn Router.rechain(edit self, edit lamp: Lamp, id: Int, supply: BoxId) {
   positions = List.filled_by(@runs.size, at => at).filter(at => @runs[at].leg.lamp == id)
   for switches in @chains_to_try(lamp.switches) {
-    rechained = Lamp { ..lamp, switches }
-    if @try_instead(positions, legs_of(rechained, id, supply)) { lamp = rechained }
+    if @try_instead(positions, legs_of(id, switches, lamp.boxes, supply)) {
+      lamp.switches = switches
+    }
   }
 }
-
-// Every order is tried for up to this many switches, which is 120 orders.
-const max_permuted_switches = 5
 
 fn Router.chains_to_try(self, switches: [Switch]) -> List<List<Switch>> {
   if switches.size <= max_permuted_switches { return permutations(switches) }
@@ -134,35 +138,6 @@ fn Router.chains_to_try(self, switches: [Switch]) -> List<List<Switch>> {
   distances = switches.map(switch => @network.shortest_paths([switch.box], lengths))
   List.filled_by(switches.size, first => nearest_first(switches, distances, first))
 }
-
-fn permutations(switches: [Switch]) -> List<List<Switch>> {
-  if switches.is_empty() { return [[]] }
-  var orders = List<List<Switch>>()
-  for at, first in switches {
-    for rest in permutations(switches[..at] + switches[at + 1..]) { orders.push([first] + rest) }
-  }
-
-  orders
-}
-
-// The chain that begins at `first`, and always goes on to the nearest switch that's left.
-fn nearest_first(switches: [Switch], distances: [graph.ShortestPaths], first: Int) -> List<Switch> {
-  var left = List.filled_by(switches.size, at => at)
-  var chain = List<Switch>()
-  var at = left.remove(first)
-  loop {
-    chain.push(switches[at])
-    nearest = left.find_min_by(other => {
-      distances[at].cost(switches[other].box) else panic("the supply reaches every switch")
-    }) else return chain
-
-    at = left.remove(nearest)
-  }
-}
-
-// `plan` has each lamp's switches in their order from the feed, and `fills` has an item for each of
-// its cables.
-pub data Routed { plan: Plan, fills: List<Fill> }
 
 fn Router.lay_at(edit self, at: Int) { @runs[at] = @lay_cheapest(@runs[at].leg) }
 
@@ -180,19 +155,27 @@ fn Router.lay_at_random(edit self, edit rng: random.Rng) {
   for id, edit load in @loads { load.tariff.length = lengths[id] }
 }
 
-data Attempt { routed: Routed, missing: Int }
+// A whole boat as it has been laid. `plan` has each lamp's switches in their order from the feed.
+data Attempt { plan: Plan, router: Router }
+
+fn Attempt.new(laying: Laying) -> Attempt {
+  var router = Router(laying.plan)
+  router.runs = laying.runs
+  for run in laying.runs { router.lay(run) }
+  Attempt { plan: laying.plan, router }
+}
+
+fn Attempt.cost(self, listed: Plan) -> Cost {
+  reordered = List.filled_by(listed.lamps.size, id => @plan.lamps[id] != listed.lamps[id])
+  Cost { ..@router.cost(), reordered: reordered.count(is_reordered => is_reordered) }
+}
 
 fn Router.improve(take self, take plan: Plan) -> Attempt {
   loop {
     before = @cost()
     for id, edit lamp in plan.lamps { @rechain(edit lamp, id, plan.supply.box) }
     @reroute_bundles()
-    if @cost() == before { break }
-  }
-
-  Attempt {
-    routed: Routed { plan, fills: @loads.map(load => load.fill()) },
-    missing: @cost().missing,
+    if @cost() == before { return Attempt { plan, router: self } }
   }
 }
 
@@ -200,19 +183,34 @@ fn Router.improve(take self, take plan: Plan) -> Attempt {
 // it's tried again from nothing, up to this many times.
 const max_fresh_starts = 24
 
-pub fn route(plan: Plan) -> Routed {
-  var router = Router(plan), rng = random.new(1)
-  router.lay_in_order()
-  var best = router.improve(plan)
+fn start_afresh(plan: Plan, take best: Attempt) -> Attempt {
+  var rng = random.new(1)
   for _ in 0..max_fresh_starts {
-    if best.missing == 0 { break }
+    if best.router.cost().missing == 0 { break }
     var shuffled = plan
     for edit lamp in shuffled.lamps { rng.shuffle(edit lamp.switches) }
     var fresh = Router(shuffled)
     fresh.lay_at_random(edit rng)
     another = fresh.improve(shuffled)
-    if another.missing < best.missing { best = another }
+    if another.cost(plan) < best.cost(plan) { best = another }
   }
 
-  best.routed
+  best
+}
+
+// `plan` has each lamp's switches in their order from the feed, and `fills` has an item for each of
+// its cables. If it `is_best`, no other wiring costs less. Otherwise there were too many to try.
+pub data Routed { plan: Plan, fills: List<Fill>, is_best: Bool }
+
+const usual_budget = Budget { steps: 3_000_000 }
+
+pub fn route(plan: Plan, budget: Budget = usual_budget) -> Routed {
+  var router = Router(plan)
+  router.lay_in_order()
+  var best = router.improve(plan)
+  finding = find_better(plan, best.cost(plan), budget)
+  if finding.better is some(laying) { best = Attempt(laying) }
+  if not finding.is_settled { best = start_afresh(plan, best.router.improve(best.plan)) }
+  fills = best.router.loads.map(load => load.fill())
+  Routed { plan: best.plan, fills, is_best: finding.is_settled }
 }

@@ -1,4 +1,5 @@
 import ./boats
+import ./model
 import ./reader
 import ./report
 import ./wiring { connect }
@@ -109,72 +110,98 @@ test "an earlier lamp makes room for a later one that has no other way" {
     == ["2+E", "1+E", "1+E", "2+E"]
 }
 
-// A slow model that tries every order of the switches, and every way for every conductor. A wish is
-// for some named conductors to run from one box to another.
-data Wish { conductors: List<Text>, from: Int, to: Int }
-
-fn can_wire(plan: Plan, wishes: [Wish], lamp: Int) -> Bool {
-  if lamp == plan.lamps.size {
-    return can_grant(plan, wishes, List.filled(plan.cables.size, Set<Text>()))
-  }
-
-  can_chain(plan, wishes, lamp, plan.supply.box, plan.lamps[lamp].switches)
+test "two lamps are both rechained to save a feed that neither could save alone" {
+  expect needs("""
+    box aft fore
+    supply in aft
+    cable C from aft to fore {each("", "cores 7+E", "cores 9+E")}
+    switch a1 in fore
+    switch a2 in aft
+    lamp a in aft fore by a1 a2
+    switch b1 in fore
+    switch b2 in aft
+    lamp b in aft fore by b1 b2
+    """)
+    == ["7+E"]
 }
 
-fn can_chain(plan: Plan, wishes: [Wish], lamp: Int, from: Int, left: [Switch]) -> Bool {
-  if left.is_empty() {
-    var all = copy wishes
-    for to in plan.lamps[lamp].boxes {
-      all.push(Wish { conductors: ["switched {lamp}"], from, to })
-      all.push(Wish { conductors: ["return"], from: plan.supply.box, to })
-    }
-
-    return can_wire(plan, all, lamp + 1)
-  }
-
-  is_first = left.size == plan.lamps[lamp].switches.size
-  left.any(next => {
-    conductors: List<Text> = if is_first { ["feed"] } else { ["{next.name} a", "{next.name} b"] }
-    rest = left.filter(switch => switch != next)
-    can_chain(plan, wishes + [Wish { conductors, from, to: next.box }], lamp, next.box, rest)
-  })
+test "six lamps are chained so that they all fit, though no one change gets there" {
+  plan = reader.read("""
+    box b0 b1 b2 b3 b4 b5 b6 b7
+    supply in b3 unearthed
+    cable c0 from b0 to b1 cores 13+E length 9
+    cable c1 from b0 to b2 cores 3+E length 1
+    cable c2 from b1 to b3 cores 15+E length 9
+    cable c3 from b3 to b4 cores 8+E length 5
+    cable c4 from b1 to b5 cores 10+E length 9
+    cable c5 from b4 to b6 cores 5+E
+    cable c6 from b0 to b7 cores 9+E length 9
+    switch s0_0 in b3
+    switch s0_1 in b7
+    switch s0_2 in b5
+    lamp l0 in b5 by s0_0 s0_1 s0_2
+    switch s1_0 in b2
+    switch s1_1 in b7
+    switch s1_2 in b3
+    lamp l1 in b1 by s1_0 s1_1 s1_2
+    switch s2_0 in b1
+    switch s2_1 in b6
+    lamp l2 in b1 by s2_0 s2_1
+    switch s3_0 in b1
+    switch s3_1 in b5
+    lamp l3 in b0 by s3_0 s3_1
+    switch s4_0 in b7
+    switch s4_1 in b7
+    switch s4_2 in b4
+    lamp l4 in b5 by s4_0 s4_1 s4_2
+    switch s5_0 in b7
+    lamp l5 in b6 by s5_0
+    """)
+  expect report.short_cables(connect(route(plan))) == []
 }
 
-fn can_grant(plan: Plan, wishes: [Wish], inside: [Set<Text>]) -> Bool {
-  wish = wishes.first() else return true
-  can_extend(plan, wishes, inside, [wish.from])
+test "the two links between a pair of switches stay in one cable" {
+  expect needs("""
+    box aft fore
+    supply in aft unearthed
+    cable port from aft to fore cores 1
+    cable starboard from aft to fore cores 1
+    cable keel from aft to fore cores 1
+    switch a in aft
+    switch b in fore
+    lamp hall in aft by a b
+    """)
+      .sorted()
+    == ["0", "1", "2"]
 }
 
-fn can_extend(plan: Plan, wishes: [Wish], inside: [Set<Text>], path: [Int]) -> Bool {
-  here = path[path.size - 1]
-  if here == wishes[0].to { return can_grant(plan, wishes[1..], inside) }
-  for id, cable in plan.cables {
-    if cable.from != here and cable.to != here { continue }
-    there = if cable.from == here { cable.to } else { cable.from }
-    if path.has(there) { continue }
-    var fuller = copy inside
-    fuller[id].extend(wishes[0].conductors)
-    if cable.cores is some(cores) {
-      if fuller[id].size > cores.working { continue }
-      if plan.supply.is_earthed and not cores.has_protective { continue }
-    }
-
-    if can_extend(plan, wishes, fuller, path + [there]) { return true }
-  }
-
-  false
-}
-
-// The router doesn't try everything, so these seeds are fixed. The listed ones need a fresh start.
 test "these small boats are flagged only if no wiring fits their cables" {
   seeds = List.filled_by(1000, seed => u32(seed)) + [1676, 2000, 2044, 2152, 13950]
   var fitting = 0
   for seed in seeds {
     plan = boats.random_boat(seed, max_lamps: 2, max_switches: 3)
-    fits = can_wire(plan, [], 0)
+    fits = model.can_wire(plan, under: (1, 0, 0))
     expect (seed, report.short_cables(connect(route(plan))).is_empty()) == (seed, fits)
+
+    // A boat that's too large to search is routed like this. The listed seeds need a fresh start.
+    expect (seed, report.short_cables(connect(route(plan, no_search))).is_empty()) == (seed, fits)
     fitting += Int(fits)
   }
 
   expect 300 < fitting < 700
+}
+
+const no_search = Budget { steps: 0 }
+
+fn score_of(routed: Routed, listed: Plan) -> model.Score {
+  model.score(listed, routed.fills.map(fill => fill.working.size), routed.plan.lamps)
+}
+
+test "no wiring lacks fewer conductors, takes less wire or reorders fewer lamps" (seed: u32) {
+  plan = boats.random_boat(seed, max_lamps: 2, max_switches: 3)
+  routed = route(plan)
+  (missing, wire, reordered) = score_of(routed, plan)
+  expect routed.is_best
+  expect not model.can_wire(plan, under: (missing, wire, reordered))
+  expect model.can_wire(plan, under: (missing, wire, reordered + 1))
 }

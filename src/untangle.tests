@@ -1,4 +1,5 @@
 import ./boats
+import ./model { every_order }
 import ./reader
 import ./routing
 import ./wiring { connect }
@@ -54,16 +55,6 @@ test "sorting removes most crossings" {
   }
 
   expect after * 2 < before
-}
-
-fn every_order<T: Copy + Owned>(items: [T]) -> List<List<T>> {
-  if items.is_empty() { return [[]] }
-  var orders = List<List<T>>()
-  for at, first in items {
-    for rest in every_order(items[..at] + items[at + 1..]) { orders.push([first] + rest) }
-  }
-
-  orders
 }
 
 fn fewest_crossings(wiring: Wiring, box: OpenBox) -> Int {

@@ -1,0 +1,147 @@
+// Searches all the wirings of a boat: each order of a lamp's switches, and each path for each leg.
+import graph
+import ./choice { Budget, OutOfBudget, Usage, Way, choose }
+import ./cost { Cost, Tariff }
+import ./legs { Bundle, Leg, Run, legs_of }
+import ./orders { max_permuted_switches, permutations }
+import ./plan { BoxId, Plan, Switch, network }
+
+// The cables along a path.
+type Trail = List<u32>
+
+type Survey {
+  plan: read Plan,
+  network: graph.Network,
+  budget: Budget,
+  trails: Map<(BoxId, BoxId), List<Trail>> = Map(),
+}
+
+// Every path between two boxes that enters no box twice.
+fn Survey.trails_between(edit self, from: BoxId, to: BoxId) -> List<Trail> {
+  if @trails.get((from, to)) is some(known) { return known }
+  var found = List<Trail>(), begun: List<(List<Int>, Trail)> = [([from], [])]
+  while begun.pop() is some((boxes, trail)) {
+    here = boxes[boxes.size - 1]
+    if here == to {
+      found.push(trail)
+      continue
+    }
+
+    for at, next in @network.successors(here) {
+      @budget.spend(boxes.size)
+      if boxes.has(next) { continue }
+      begun.push((boxes + [Int(next)], trail + [@network.out_edges(here)[at]]))
+    }
+  }
+
+  @trails[(from, to)] = found
+  found
+}
+
+// A lamp, and an order of its switches.
+data Chain { lamp: Int, switches: List<Switch> }
+
+// The legs that would meet a demand, each with all the paths that it could take.
+data Sketch { chain: Chain?, legs: List<(Leg, List<Trail>)> }
+
+// It pays now for the options that will be made of the sketch, so that little work is wasted on a
+// boat that has too many.
+fn Survey.sketch(edit self, take chain: Chain?, legs: [Leg]) -> Sketch {
+  var sketch = Sketch { chain, legs: [] }, options = 1
+  for leg in legs {
+    trails = @trails_between(leg.from, leg.to)
+    options *= trails.size
+    @budget.spend(options * (legs.size + @plan.cables.size))
+    sketch.legs.push((leg, trails))
+  }
+
+  sketch
+}
+
+fn Survey.chains(self, switches: [Switch]) -> List<List<Switch>> {
+  if switches.size > max_permuted_switches { fail OutOfBudget {} }
+  permutations(switches)
+}
+
+// A lamp is one demand. Each of its returns is another, since the order of switches can't move it.
+fn Survey.demands(edit self) -> List<List<Sketch>> {
+  var demands = List<List<Sketch>>()
+  supply = @plan.supply.box
+  for id, lamp in @plan.lamps {
+    demands.push(@chains(lamp.switches).map(switches => {
+      legs = legs_of(id, switches, lamp.boxes, supply).filter(leg => leg.bundle != :supply_return)
+      @sketch(Chain { lamp: id, switches }, legs)
+    }))
+
+    for leg in legs_of(id, lamp.switches, lamp.boxes, supply) {
+      if leg.bundle == :supply_return { demands.push([@sketch(none, [leg])]) }
+    }
+  }
+
+  demands
+}
+
+// One way to meet a demand.
+data Option { chain: Chain?, runs: List<Run> }
+
+fn Sketch.options(self) -> List<Option> {
+  var layings: List<List<Run>> = [[]]
+  for (leg, trails) in @legs {
+    layings = layings.flat_map(runs => trails.map(cables => runs + [Run { leg, cables }]))
+  }
+
+  layings.map(runs => Option { chain: @chain, runs })
+}
+
+fn usage_of(runs: [Run], cable_count: Size) -> List<Usage> {
+  var usage = List.filled(cable_count, Usage {}), laid = Set<(u32, Bundle)>()
+  for run in runs {
+    for cable in run.cables {
+      bundle = run.leg.bundle
+      if laid.has((cable, bundle)) { continue }
+      laid.add((cable, bundle))
+      match bundle {
+        :feed => usage[cable].has_feed = true
+        :supply_return => usage[cable].has_return = true
+        :switched(_) | :links(_, _) => usage[cable].own += u32(bundle.nets().size)
+      }
+    }
+  }
+
+  usage
+}
+
+fn Option.way(self, plan: Plan) -> Way {
+  Way {
+    usage: usage_of(@runs, plan.cables.size),
+    is_reordered: @chain is some(chain) and chain.switches != plan.lamps[chain.lamp].switches,
+  }
+}
+
+// `plan` has each lamp's switches in their order from the feed, and `runs` has each of its legs.
+pub data Laying { plan: Plan, runs: List<Run> }
+
+// If the finding `is_settled`, no wiring costs less than `better`, or than the given cost if that's
+// none. Otherwise there were too many to try.
+pub data Finding { better: Laying?, is_settled: Bool }
+
+pub fn find_better(plan: Plan, to_beat: Cost, budget: Budget) -> Finding {
+  var survey = Survey { plan, network: network(plan.boxes.size, plan.cables), budget }
+  sketches = survey.demands() catch _ { return Finding { better: none, is_settled: false } }
+  demands = sketches.map(demand => demand.flat_map(sketch => sketch.options()))
+  ways = demands.map(options => options.map(option => option.way(plan)))
+  tariffs = plan.cables.map(cable => Tariff(cable, plan.supply.is_earthed))
+  choice = choose(tariffs, ways, to_beat, survey.budget)
+  better = choice.ways.map(picks => {
+    var laying = Laying { plan, runs: [] }
+    for demand, pick in picks {
+      option = demands[demand][pick]
+      if option.chain is some(chain) { laying.plan.lamps[chain.lamp].switches = chain.switches }
+      laying.runs.extend(option.runs)
+    }
+
+    laying
+  })
+
+  Finding { better, is_settled: choice.is_settled }
+}
