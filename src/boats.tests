@@ -3,16 +3,22 @@ import random
 import ./colors { Colors }
 import ./plan { Cable, Cores, Lamp, Meters, Plan, Supply, Switch }
 
-pub fn random_boat(seed: u32, max_lamps: Int, max_switches: Int) -> Plan {
+pub fn random_boat(
+  seed: u32,
+  max_lamps: Int,
+  max_switches: Int,
+  max_boxes: Int = 6,
+  max_rings: Int = 3,
+) -> Plan {
   var rng = random.new(seed)
-  box_count = rng.between(1, 6)
+  box_count = rng.between(1, max_boxes)
   var cables = List<Cable>()
   for to in 1..box_count {
     from = rng.below(to)
     cables.push(random_cable(edit rng, cables.size, from, to))
   }
 
-  for _ in 0..rng.below(4) {
+  for _ in 0..rng.below(max_rings + 1) {
     from = rng.below(box_count)
     to = rng.below(box_count)
     if from != to { cables.push(random_cable(edit rng, cables.size, from, to)) }

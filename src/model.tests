@@ -1,5 +1,6 @@
 // A slow model of routing, which tries every order of the switches and every way for every
 // conductor.
+import graph
 import ./plan { Lamp, Plan }
 
 // The missing conductors, the centimeters of wire, and the lamps that aren't chained as listed.
@@ -7,7 +8,7 @@ pub type Score = (Int, Int, Int)
 
 // `counts` has the working conductors in each cable.
 pub fn score(plan: Plan, counts: [Int], chained: [Lamp]) -> Score {
-  var missing = 0, wire = 0, reordered = 0
+  var missing = 0, wire = 0
   for id, cable in plan.cables {
     is_protected = plan.supply.is_earthed and counts[id] > 0
     wire += (counts[id] + Int(is_protected)) * (cable.length?.units else 100)
@@ -16,8 +17,11 @@ pub fn score(plan: Plan, counts: [Int], chained: [Lamp]) -> Score {
     }
   }
 
-  for id, lamp in chained { reordered += Int(lamp.switches != plan.lamps[id].switches) }
-  (missing, wire, reordered)
+  (missing, wire, reordered_in(plan, chained))
+}
+
+fn reordered_in(plan: Plan, chained: [Lamp]) -> Int {
+  chained.count(lamp => not plan.lamps.has(lamp))
 }
 
 pub fn every_order<T: Copy + Owned>(items: [T]) -> List<List<T>> {
@@ -87,4 +91,72 @@ fn Trial.can_extend(
   }
 
   false
+}
+
+// With no rings, each cable cuts the boat in two, and holds the conductors that have ends on both
+// sides. That's quick enough to try every order of the switches for more lamps, or longer chains.
+pub fn best_without_rings(plan: Plan) -> Score {
+  sides = List.filled_by(plan.cables.size, id => side_of(plan, id))
+  var totals = Map<List<Held>, List<Lamp>>()
+  totals[List.filled(sides.size, Held {})] = []
+  for listed in plan.lamps {
+    var options = Map<List<Held>, Lamp>()
+    for switches in every_order(listed.switches) {
+      lamp = Lamp { ..listed, switches }
+      wishes = wishes_of(lamp, plan.supply.box)
+      _ = options.get_or_insert(sides.map(side => held_between(side, wishes)), lamp)
+    }
+
+    totals = with_each(plan, totals, options)
+  }
+
+  totals.map((held, chained) => score(plan, held.map(cable => cable.count()), chained)).min()
+    else panic("a boat has a wiring")
+}
+
+data Held { feed: Bool = false, back: Bool = false, others: Int = 0 }
+
+fn Held.count(self) -> Int { Int(@feed) + Int(@back) + @others }
+
+// The boxes that are still joined to a cable's first box when that cable is cut.
+fn side_of(plan: Plan, cut: Int) -> Set<Size> {
+  others = plan.cables[..cut] + plan.cables[cut + 1..]
+  graph.reachable([plan.cables[cut].from], box => {
+    others
+      .filter(cable => cable.from == box or cable.to == box)
+      .flat_map(cable => [cable.from, cable.to])
+  })
+}
+
+fn held_between(side: Set<Size>, wishes: [Wish]) -> Held {
+  crossing = wishes.filter(wish => side.has(wish.from) != side.has(wish.to))
+  names = Set.of(crossing.flat_map(wish => wish.conductors))
+  Held {
+    feed: names.has("feed"),
+    back: names.has("return"),
+    others: names.count(name => name != "feed" and name != "return"),
+  }
+}
+
+// Adds a lamp to each total in each way. Of two that fill the cables alike, it keeps the better.
+fn with_each(
+  plan: Plan,
+  totals: Map<List<Held>, List<Lamp>>,
+  options: Map<List<Held>, Lamp>,
+) -> Map<List<Held>, List<Lamp>> {
+  var fuller = Map<List<Held>, List<Lamp>>()
+  for total, earlier in totals {
+    for option, lamp in options {
+      held = List.filled_by(total.size, id => {
+        (a, b) = (total[id], option[id])
+        Held { feed: a.feed or b.feed, back: a.back or b.back, others: a.others + b.others }
+      })
+
+      chained = earlier + [lamp]
+      edit kept = fuller.get_or_insert(held, chained)
+      if reordered_in(plan, chained) < reordered_in(plan, kept) { kept = chained }
+    }
+  }
+
+  fuller
 }

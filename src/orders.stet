@@ -33,3 +33,16 @@ pub fn nearest_first(
     at = left.remove(nearest)
   }
 }
+
+// An order that's as good as any from `first` to `last`, where no ring lies between the switches.
+// `trails` has the cables from the first switch to each. The tour finishes each branch before the
+// next, and leaves the branch to the last switch until the end. So its links pass once through each
+// cable on the way there, and twice through the rest, and no order can do with less in any cable.
+pub fn tour(switches: [Switch], trails: [List<u32>], first: Int, last: Int) -> List<Switch> {
+  spine = Set.of(trails[last])
+  between = List
+    .filled_by(switches.size, at => at)
+    .filter(at => at != first and at != last)
+    .sorted_by(at => trails[at].map(cable => (spine.has(cable), cable)))
+  ([first] + between + [last]).map(at => switches[at])
+}

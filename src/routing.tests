@@ -1,5 +1,6 @@
 import ./boats
 import ./model
+import ./plan { Meters }
 import ./reader
 import ./report
 import ./wiring { connect }
@@ -204,4 +205,49 @@ test "no wiring lacks fewer conductors, takes less wire or reorders fewer lamps"
   expect routed.is_best
   expect not model.can_wire(plan, under: (missing, wire, reordered))
   expect model.can_wire(plan, under: (missing, wire, reordered + 1))
+}
+
+test "with no rings, many lamps get the best wiring" (seed: u32) {
+  plan = boats.random_boat(seed, max_lamps: 7, max_switches: 3, max_boxes: 8, max_rings: 0)
+  routed = route(plan)
+  expect routed.is_best and score_of(routed, plan) == model.best_without_rings(plan)
+}
+
+test "with no rings, long chains of switches get the best wiring" {
+  set_time_limit(120s)
+  var long_chains = 0
+  for seed in u32(0)..60 {
+    plan = boats.random_boat(seed, max_lamps: 2, max_switches: 7, max_boxes: 12, max_rings: 0)
+    routed = route(plan)
+    expect routed.is_best
+    expect (seed, score_of(routed, plan)) == (seed, model.best_without_rings(plan))
+    long_chains += plan.lamps.count(lamp => lamp.switches.size > max_permuted_switches)
+  }
+
+  expect long_chains > 20
+}
+
+// Buys just the cables for a wiring that's good by other lengths, and that's known to exist.
+fn fitted_tightly(take plan: Plan, seed: u32) -> Plan {
+  var other = copy plan, rng = random.new(seed)
+  for edit cable in other.cables {
+    cable.cores = none
+    cable.length = Meters.units(rng.between(1, 30).pow(3))
+  }
+
+  for edit lamp in other.lamps { rng.shuffle(edit lamp.switches) }
+  for id, fill in route(other, no_search).fills { plan.cables[id].cores = fill.needs() }
+  plan
+}
+
+test "a large boat with no rings isn't flagged if it has just enough cores" (seed: u32) {
+  boat = boats.random_boat(seed, max_lamps: 15, max_switches: 8, max_boxes: 30, max_rings: 0)
+  routed = route(fitted_tightly(boat, seed))
+  expect routed.is_best and report.short_cables(connect(routed)) == []
+}
+
+test "a boat with rings that has just enough cores is never flagged as its best" (seed: u32) {
+  boat = boats.random_boat(seed, max_lamps: 6, max_switches: 4, max_boxes: 10, max_rings: 2)
+  routed = route(fitted_tightly(boat, seed))
+  expect not routed.is_best or report.short_cables(connect(routed)) == []
 }

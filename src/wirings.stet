@@ -3,7 +3,7 @@ import graph
 import ./choice { Budget, OutOfBudget, Usage, Way, choose }
 import ./cost { Cost, Tariff }
 import ./legs { Bundle, Leg, Run, legs_of }
-import ./orders { max_permuted_switches, permutations }
+import ./orders { max_permuted_switches, permutations, tour }
 import ./plan { BoxId, Plan, Switch, network }
 
 // The cables along a path.
@@ -13,29 +13,31 @@ type Survey {
   plan: read Plan,
   network: graph.Network,
   budget: Budget,
-  trails: Map<(BoxId, BoxId), List<Trail>> = Map(),
+  trails: Map<BoxId, List<List<Trail>>> = Map(),
 }
 
-// Every path between two boxes that enters no box twice.
-fn Survey.trails_between(edit self, from: BoxId, to: BoxId) -> List<Trail> {
-  if @trails.get((from, to)) is some(known) { return known }
-  var found = List<Trail>(), begun: List<(List<Int>, Trail)> = [([from], [])]
+// For each box, every path to it from this one that enters no box twice.
+fn Survey.trails_from(edit self, from: BoxId) -> List<List<Trail>> {
+  @budget.spend(@plan.boxes.size)
+  var found = List.filled(@plan.boxes.size, List<Trail>())
+  var begun: List<(List<Int>, Trail)> = [([from], [])]
   while begun.pop() is some((boxes, trail)) {
     here = boxes[boxes.size - 1]
-    if here == to {
-      found.push(trail)
-      continue
-    }
-
     for at, next in @network.successors(here) {
       @budget.spend(boxes.size)
       if boxes.has(next) { continue }
       begun.push((boxes + [Int(next)], trail + [@network.out_edges(here)[at]]))
     }
+
+    found[here].push(trail)
   }
 
-  @trails[(from, to)] = found
   found
+}
+
+fn Survey.trails_between(edit self, from: BoxId, to: BoxId) -> List<Trail> {
+  if not @trails.has(from) { @trails[from] = @trails_from(from) }
+  @trails[from][to]
 }
 
 // A lamp, and an order of its switches.
@@ -51,16 +53,32 @@ fn Survey.sketch(edit self, take chain: Chain?, legs: [Leg]) -> Sketch {
   for leg in legs {
     trails = @trails_between(leg.from, leg.to)
     options *= trails.size
-    @budget.spend(options * (legs.size + @plan.cables.size))
+    @budget.spend(options * legs.size)
     sketch.legs.push((leg, trails))
   }
 
+  @budget.spend(options * @plan.cables.size)
   sketch
 }
 
-fn Survey.chains(self, switches: [Switch]) -> List<List<Switch>> {
-  if switches.size > max_permuted_switches { fail OutOfBudget {} }
-  permutations(switches)
+// The listed order, and enough others that no order does better than all of them.
+fn Survey.chains(edit self, switches: [Switch]) -> List<List<Switch>> {
+  has_ring = switches.any(switch => @trails_between(switches[0].box, switch.box).size > 1)
+  if has_ring {
+    if switches.size > max_permuted_switches { fail OutOfBudget {} }
+    return permutations(switches)
+  }
+
+  var chains = List.filled(1, copy switches)
+  for first, start in switches {
+    @budget.spend(switches.size * switches.size)
+    trails = switches.map(switch => @trails_between(start.box, switch.box)[0])
+    for last in 0..switches.size {
+      if last != first { chains.push(tour(switches, trails, first, last)) }
+    }
+  }
+
+  chains
 }
 
 // A lamp is one demand. Each of its returns is another, since the order of switches can't move it.
