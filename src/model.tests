@@ -114,6 +114,13 @@ pub fn best_without_rings(plan: Plan) -> Score {
     else panic("a boat has a wiring")
 }
 
+// The score of these orders of the switches, on a boat with no rings.
+pub fn score_without_rings(plan: Plan, chained: [Lamp]) -> Score {
+  wishes = chained.flat_map(lamp => wishes_of(lamp, plan.supply.box))
+  counts = List.filled_by(plan.cables.size, id => held_between(side_of(plan, id), wishes).count())
+  score(plan, counts, chained)
+}
+
 data Held { feed: Bool = false, back: Bool = false, others: Int = 0 }
 
 fn Held.count(self) -> Int { Int(@feed) + Int(@back) + @others }

@@ -95,9 +95,10 @@ fn Router.cost(self) -> Cost {
   total
 }
 
-// Replaces the runs at these positions by runs for these legs, if that lowers the cost.
-fn Router.try_instead(edit self, positions: [Int], legs: [Leg]) -> Bool {
-  before = @cost()
+// Replaces the runs at these positions by runs for these legs, if that lowers the cost. `saving` is
+// what the change would save apart from the cables.
+fn Router.try_instead(edit self, positions: [Int], legs: [Leg], saving: Cost = Cost {}) -> Bool {
+  before = @cost().plus(saving)
   old_runs = positions.map(at => @runs[at])
   for run in old_runs { @take_up(run) }
   new_runs = legs.map(leg => @lay_cheapest(leg))
@@ -120,9 +121,13 @@ fn Router.reroute_bundles(edit self) {
   }
 }
 
+fn Router.positions_of(self, lamp: Int) -> List<Int> {
+  List.filled_by(@runs.size, at => at).filter(at => @runs[at].leg.lamp == lamp)
+}
+
 // Puts a lamp's switches in the best order that's found, since any order works the lamp alike.
 fn Router.rechain(edit self, edit lamp: Lamp, id: Int, supply: BoxId) {
-  positions = List.filled_by(@runs.size, at => at).filter(at => @runs[at].leg.lamp == id)
+  positions = @positions_of(id)
   for switches in @chains_to_try(lamp.switches) {
     if @try_instead(positions, legs_of(id, switches, lamp.boxes, supply)) {
       lamp.switches = switches
@@ -179,6 +184,22 @@ fn Router.improve(take self, take plan: Plan) -> Attempt {
   }
 }
 
+// Puts each lamp's switches back as they were listed, where that's no worse.
+fn Attempt.relist(edit self, listed: Plan) {
+  loop {
+    before = @cost(listed)
+    for id, lamp in listed.lamps {
+      if @plan.lamps[id] == lamp { continue }
+      legs = legs_of(id, lamp.switches, lamp.boxes, listed.supply.box)
+      if @router.try_instead(@router.positions_of(id), legs, Cost { reordered: 1 }) {
+        @plan.lamps[id] = lamp
+      }
+    }
+
+    if @cost(listed) == before { return }
+  }
+}
+
 // One way to lay a whole boat can block itself where another fits. So while conductors are missing,
 // it's tried again from nothing, up to this many times.
 const max_fresh_starts = 24
@@ -210,7 +231,11 @@ pub fn route(plan: Plan, budget: Budget = usual_budget) -> Routed {
   var best = router.improve(plan)
   finding = find_better(plan, best.cost(plan), budget)
   if finding.better is some(laying) { best = Attempt(laying) }
-  if not finding.is_settled { best = start_afresh(plan, best.router.improve(best.plan)) }
+  if not finding.is_settled {
+    best = start_afresh(plan, best.router.improve(best.plan))
+    best.relist(plan)
+  }
+
   fills = best.router.loads.map(load => load.fill())
   Routed { plan: best.plan, fills, is_best: finding.is_settled }
 }

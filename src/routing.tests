@@ -251,3 +251,17 @@ test "a boat with rings that has just enough cores is never flagged as its best"
   routed = route(fitted_tightly(boat, seed))
   expect not routed.is_best or report.short_cables(connect(routed)) == []
 }
+
+// On the listed seeds, a lamp is reordered and later has no need to be.
+test "without the search too, a lamp is only reordered if its listed order is worse" {
+  seeds = List.filled_by(60, seed => u32(seed)) + [478, 1042, 1189]
+  plan = boats.random_boat(each(seeds), max_lamps: 4, max_switches: 4, max_rings: 0)
+  routed = route(plan, no_search)
+  expect not routed.is_best
+  expect score_of(routed, plan) == model.score_without_rings(plan, routed.plan.lamps)
+  for id, listed in plan.lamps {
+    var relisted = copy routed.plan.lamps
+    relisted[id] = listed
+    expect model.score_without_rings(plan, relisted) >= score_of(routed, plan)
+  }
+}
