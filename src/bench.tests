@@ -80,7 +80,8 @@ fn read_listing(printed: Str, boat: Boat) -> Listing {
   expect sections.map(section => Text(section.cut('\n').0))
     == ["Cables", "Lamps"] + boat.boxes.map(box => "Box {box}")
 
-  var listing = Listing { cable_rows: rows_of(sections[0])[1..] }
+  cable_rows = rows_of(sections[0])[1..].filter(row => not row[0].starts_with("There are too many"))
+  var listing = Listing { cable_rows }
   lamp_rows = rows_of(sections[1])
   expect lamp_rows.map(row => row[0]) == boat.lamps.map(lamp => lamp.name)
   for at, lamp in boat.lamps { listing.read_chain(lamp, lamp_rows[at][1]) }

@@ -100,6 +100,28 @@ test "the example works when it's wired from the printed list" with scenarios {
   with_tool(() => bench.wire_and_try(kingfisher, run_command("-", input: kingfisher)))
 }
 
+// Any two of its boxes have a cable between them.
+fn cobweb(boxes: Int) -> Text {
+  var plan = "supply in b0\nswitch s in b1\nswitch t in b2\nlamp hall in b3 by s t\n"
+  for to in 0..boxes {
+    plan.add("box b{to}\n")
+    for from in 0..to { plan.add("cable c{from}.{to} from b{from} to b{to}\n") }
+  }
+
+  plan
+}
+
+test "the list and the drawing say so if there were too many wirings to try" with scenarios {
+  remark = "There are too many wirings to try them all, so another might need fewer conductors."
+  (boxes, has_remark) = each((4, false), (8, true))
+  with_tool(() => {
+    ran = run_command("- --svg web.svg", input: cobweb(boxes))
+    bench.wire_and_try(cobweb(boxes), ran)
+    expect ran.stdout.contains("\n  {remark}\n\nLamps") == has_remark
+    expect read_file("web.svg")?.contains(">{remark}</text>") == has_remark
+  })
+}
+
 fn refusal(message: Str) -> CommandResult {
   CommandResult { exit_code: 2, stderr: "houseboat: {message}\n" }
 }

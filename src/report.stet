@@ -54,6 +54,12 @@ pub fn cable_table(wiring: Wiring) -> List<Text> {
   aligned(rows, [:left, :left, :left, :right])
 }
 
+// What's said below the table of cables.
+pub fn cable_remarks(wiring: Wiring) -> List<Text> {
+  if wiring.is_best { return [] }
+  ["There are too many wirings to try them all, so another might need fewer conductors."]
+}
+
 pub fn net_name(plan: Plan, net: Net) -> Text {
   match net {
     :feed => "feed"
@@ -130,7 +136,7 @@ fn section(title: Str, lines: [Text]) -> Text {
 pub fn report(wiring: Wiring) -> Text {
   plan = wiring.plan
   var sections: List<Text> = [
-    section("Cables", cable_table(wiring)),
+    section("Cables", cable_table(wiring) + cable_remarks(wiring)),
     section("Lamps", lamp_table(plan)),
   ]
   for id, box in wiring.boxes {

@@ -2,7 +2,7 @@
 import markup
 import ./box_drawing { Columns, draw_box, draw_wire, text_width }
 import ./colors { Role }
-import ./report { cable_table, is_short }
+import ./report { cable_remarks, cable_table, is_short }
 import ./wiring { Wiring }
 
 const style: Html = embed "style.html"
@@ -28,9 +28,9 @@ fn panel(title: Str, lines: [Html], width: Int) -> Panel {
 }
 
 fn cable_panel(wiring: Wiring) -> Panel {
-  rows = cable_table(wiring)
+  rows = cable_table(wiring) + cable_remarks(wiring)
   lines = List<Html>.filled_by(rows.size, at => {
-    class = if at == 0 {
+    class = if at == 0 or at > wiring.fills.size {
       "note"
     } else if is_short(wiring.plan.cables[at - 1], wiring.fills[at - 1]) {
       "flagged"

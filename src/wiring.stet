@@ -56,8 +56,9 @@ pub fn OpenBox.connector_names(self) -> List<Text?> {
   names
 }
 
-// `fills` has an item for each of the plan's cables, and `boxes` has one for each of its boxes.
-pub data Wiring { plan: Plan, fills: List<Fill>, boxes: List<OpenBox> }
+// `fills` has an item for each of the plan's cables, and `boxes` has one for each of its boxes. If
+// it `is_best`, no other wiring lacks fewer conductors, or as few with less wire.
+pub data Wiring { plan: Plan, fills: List<Fill>, boxes: List<OpenBox>, is_best: Bool }
 
 fn Device.pins(self, is_earthed: Bool) -> List<Pin> {
   var pins: List<Pin> = match self {
@@ -136,7 +137,7 @@ fn Wiring.open_box(self, parts: [Part]) -> OpenBox {
 }
 
 pub fn connect(take routed: Routed) -> Wiring {
-  var wiring = Wiring { plan: routed.plan, fills: routed.fills, boxes: [] }
+  var wiring = Wiring { plan: routed.plan, fills: routed.fills, boxes: [], is_best: routed.is_best }
   wiring.boxes = wiring.parts_by_box().map(parts => wiring.open_box(parts))
   wiring
 }
