@@ -25,11 +25,19 @@ table Exit    | code: u8 {
 
 data Problem { exit: Exit, message: Text }
 
-fn read_plan(file: cli.FileOrDash) -> Plan {
-  bytes = io.reader_or_stdin(file.path()).read_all() catch e {
-    fail Problem { exit: :bad_input, message: "{e}" }
+// The plan's bytes, and the file that they came from, even if that was by `houseboat - < FILE`.
+data Source { bytes: List<u8>, file: io.Stat? }
+
+fn read_source(plan: cli.FileOrDash) -> Source {
+  if plan.path() is some(path) {
+    return Source { bytes: io.reader(path).read_all(), file: io.stat(path) }
   }
 
+  redirected = io.open_stdin() else return Source { bytes: io.read_stdin(), file: none }
+  Source { bytes: redirected.read_all(), file: redirected.stat() }
+}
+
+fn read_plan(bytes: [u8]) -> Plan {
   text = bytes.utf8() else fail Problem { exit: :bad_input, message: "the plan isn't UTF-8 text" }
   reader.read(text) catch mistake {
     place = if mistake.line is some(line) { "line {line}: " } else { "" }
@@ -37,9 +45,11 @@ fn read_plan(file: cli.FileOrDash) -> Plan {
   }
 }
 
-fn save_drawing(wiring: Wiring, file: cli.File, plan: cli.FileOrDash) {
+fn save_drawing(wiring: Wiring, file: cli.File, source: Source) {
   {
-    if plan.path() is some(source) and io.is_same_file(source, file.path()) {
+    if source.file is some(plan)
+        and io.stat(file.path()) is some(target)
+        and plan.is_same_file(target) {
       fail Problem { exit: :bad_input, message: "the drawing would overwrite the plan" }
     }
 
@@ -50,8 +60,9 @@ fn save_drawing(wiring: Wiring, file: cli.File, plan: cli.FileOrDash) {
 }
 
 fn run(options: Options) {
-  wiring = design(read_plan(options.plan))
-  if options.svg is some(file) { save_drawing(wiring, file, options.plan) }
+  source = read_source(options.plan) catch e { fail Problem { exit: :bad_input, message: "{e}" } }
+  wiring = design(read_plan(source.bytes))
+  if options.svg is some(file) { save_drawing(wiring, file, source) }
   io.with_stdout(print => print(report.report(wiring))) catch e {
     fail Problem { exit: :lost_output, message: "the list is incomplete: {e}" }
   }

@@ -33,6 +33,17 @@ sed 's/door cores 2+E/door cores 1+E/' plan > short
 expect_exit 1 "$PROGRAM" short
 expect_text out 'TOO FEW: lacks 1 core'
 
+# The drawing never replaces the plan, however the plan was given.
+cp plan kept
+ln -s plan link
+expect_exit 2 "$PROGRAM" - --svg plan < plan
+expect_text err 'would overwrite the plan'
+expect_exit 2 "$PROGRAM" link --svg plan
+expect_text err 'would overwrite the plan'
+cmp plan kept
+expect_exit 0 "$PROGRAM" - --svg kept < plan
+expect_text kept '<svg'
+
 expect_exit 2 "$PROGRAM" missing
 expect_text err 'no such file or folder'
 
