@@ -1,41 +1,121 @@
 // Works out a plan's wiring, and inspects it before anyone sees it.
 import graph
-import ./circuit { Net }
+import ./circuit { Net, Pin, Place }
 import ./plan { Plan }
 import ./routing
 import ./untangle { untangle }
-import ./wiring { End, OpenBox, Part, Wiring, connect }
+import ./wiring { Device, End, Joint, OpenBox, Part, Wiring, connect }
 
 pub fn design(plan: Plan) -> Wiring {
-  claim is_sound(result)
+  claim is_same_boat(plan, result.plan) and is_sound(result)
+  claim is_faithful(result)
 
   var wiring = connect(routing.route(plan))
   wiring.boxes = wiring.boxes.map(box => untangle(wiring, box))
-  if not is_sound(wiring) {
+  if not (is_same_boat(plan, wiring.plan) and is_sound(wiring)) {
     panic("the wiring that was worked out failed its inspection")
   }
 
   wiring
 }
 
-// Whether two ends are connected exactly when they belong to the same net. That's what carries the
-// rules in current.stet, which are about nets, over to the real wires.
+// Routing may change the order of a lamp's switches, and nothing else.
+fn is_same_boat(listed: Plan, routed: Plan) -> Bool { unordered(listed) == unordered(routed) }
+
+fn unordered(take plan: Plan) -> Plan {
+  for edit lamp in plan.lamps {
+    lamp.switches.sort_by(switch => (switch.name[..], switch.box))
+  }
+
+  plan
+}
+
+pub spec fn joints_of(wiring: Wiring) -> [Joint] { wiring.boxes.flat_map(box => box.joints) }
+
+// Whether two ends are connected exactly when they belong to the same net, with no terminal left
+// out. That's what carries the rules in current.stet, which are about nets, over to the real wires.
+pub spec fn is_faithful(wiring: Wiring) -> Bool {
+  joints = joints_of(wiring)
+  keeps_nets_apart(wiring, joints) and keeps_nets_whole(joints) and wires_all(wiring.plan, joints)
+}
+
+pub spec fn keeps_nets_apart(wiring: Wiring, joints: [Joint]) -> Bool {
+  every joint in joints {
+    every end in joint.ends { wiring.net_at(end) == joint.net }
+  }
+}
+
+pub spec fn keeps_nets_whole(joints: [Joint]) -> Bool {
+  every a in 0..joints.size {
+    every b in 0..joints.size {
+      if joints[a].net == joints[b].net { are_connected(joints, a, b) }
+    }
+  }
+}
+
+// Two joints are connected if no way of marking the joints can tell them apart without a core
+// having a different mark at each end.
+pub spec fn are_connected(joints: [Joint], a: Int, b: Int) -> Bool {
+  every marks: [Bool] {
+    if follows_cores(joints, marks) { marks.get(a) == marks.get(b) }
+  }
+}
+
+pub spec fn follows_cores(joints: [Joint], marks: [Bool]) -> Bool {
+  every a in 0..joints.size {
+    every b in 0..joints.size {
+      every end in joints[a].ends {
+        if joints[b].ends.has(end) { marks.get(a) == marks.get(b) }
+      }
+    }
+  }
+}
+
+pub spec fn is_wired(joints: [Joint], end: End) -> Bool {
+  any joint in joints { joint.ends.has(end) }
+}
+
+pub spec fn wires_all(plan: Plan, joints: [Joint]) -> Bool {
+  every device: Device {
+    every pin: Pin {
+      if is_mounted(plan, device) and has_pin(plan, device, pin) {
+        is_wired(joints, :pin(device, pin))
+      }
+    }
+  }
+}
+
+pub spec fn is_mounted(plan: Plan, device: Device) -> Bool {
+  match device {
+    :supply => true
+    :switch(place) => plan.lamps.get(place.lamp) is some(lamp) and place.count == lamp.switches.size
+    :fitting(id, box) => plan.lamps.get(id) is some(lamp) and lamp.boxes.has(box)
+  }
+}
+
+pub fn has_pin(plan: Plan, device: Device, pin: Pin) -> Bool {
+  device.net_at(pin) is not none and (pin != :earth or plan.supply.is_earthed)
+}
+
 fn is_sound(wiring: Wiring) -> Bool {
+  claim if result { is_faithful(wiring) }
+
   for id, parts in wiring.parts_by_box() {
     if not is_box_sound(wiring, wiring.boxes[id], parts) { return false }
   }
 
-  is_each_net_in_one_piece(wiring)
+  joints = wiring.boxes.flat_map(box => box.joints)
+  joints.all(joint => joint.ends.all(end => wiring.net_at(end) == joint.net))
+    and is_each_net_in_one_piece(joints)
+    and is_each_terminal_wired(wiring.plan, joints)
 }
 
-// Each end in the box is in one joint, along with at least one other end, and only its own net.
+// Each end in the box is in one joint, along with at least one other end.
 fn is_box_sound(wiring: Wiring, box: OpenBox, parts: [Part]) -> Bool {
   ends = parts.flat_map(part => wiring.ends_of(part))
   has_each_once(box.left + box.right, parts)
     and has_each_once(box.joints.flat_map(joint => joint.ends), ends)
-    and box.joints.all(joint => {
-      joint.ends.size >= 2 and joint.ends.all(end => wiring.net_at(end) == joint.net)
-    })
+    and box.joints.all(joint => joint.ends.size >= 2)
 }
 
 fn has_each_once<T: Key + Copy + Owned>(items: [T], expected: [T]) -> Bool {
@@ -43,18 +123,88 @@ fn has_each_once<T: Key + Copy + Owned>(items: [T], expected: [T]) -> Bool {
 }
 
 // A core is in a joint at each end of its cable, and so connects the two.
-fn is_each_net_in_one_piece(wiring: Wiring) -> Bool {
-  joints = wiring.boxes.flat_map(box => box.joints)
+fn is_each_net_in_one_piece(joints: [Joint]) -> Bool {
+  claim if result { keeps_nets_whole(joints) }
+
   var pieces = graph.UnionFind(), first_joint = Map<End, Size>()
   for at, joint in joints {
-    for end in joint.ends { _ = pieces.union(at, first_joint.get_or_insert(end, at)) }
+    invariant every k in 0..joints.size { are_connected(joints, k, pieces.smallest_in_set(k)) }
+    invariant every end, first in first_joint {
+      first < joints.size and joints[first].ends.has(end)
+    }
+
+    for end in joint.ends {
+      invariant every k in 0..joints.size { are_connected(joints, k, pieces.smallest_in_set(k)) }
+      invariant every seen, first in first_joint {
+        first < joints.size and joints[first].ends.has(seen)
+      }
+
+      first = first_joint.get_or_insert(end, at)
+      prove are_connected(joints, at, first)
+      _ = pieces.union(at, first)
+    }
   }
 
   var piece_of = Map<Net, Size>()
   for at, joint in joints {
+    invariant every k in 0..joints.size { are_connected(joints, k, pieces.smallest_in_set(k)) }
+    invariant every k in 0..at {
+      piece_of.get(joints[k].net) is some(piece) and are_connected(joints, k, piece)
+    }
+
     piece = pieces.find(at)
     if piece_of.get_or_insert(joint.net, piece) != piece { return false }
   }
 
   true
+}
+
+fn is_each_terminal_wired(plan: Plan, joints: [Joint]) -> Bool {
+  claim if result { wires_all(plan, joints) }
+
+  wired = Set.of(joints.flat_map(joint => joint.ends))
+  prove every end: End {
+    if wired.has(end) { is_wired(joints, end) }
+  }
+
+  devices_of(plan).all(device => {
+    Pin.all.all(pin => not has_pin(plan, device, pin) or wired.has(:pin(device, pin)))
+  })
+}
+
+// This goes by the plan, and not by the parts that were put in the boxes.
+fn devices_of(plan: Plan) -> List<Device> {
+  claim every device: Device {
+    if is_mounted(plan, device) { result.has(device) }
+  }
+
+  var devices: List<Device> = [:supply]
+  for id, lamp in plan.lamps {
+    invariant every device: Device {
+      if is_mounted(plan, device) and lamp_of(device) < id { devices.has(device) }
+    }
+
+    count = lamp.switches.size
+    switches = List.filled_by(count, index => Device.switch(Place { lamp: id, index, count }))
+    fittings = lamp.boxes.map(box => Device.fitting(id, box))
+    prove every place: Place {
+      if place.lamp == id and place.count == count {
+        switches[place.index] == :switch(place) and switches.has(:switch(place))
+      }
+    }
+
+    prove every box in lamp.boxes { fittings.has(:fitting(id, box)) }
+    devices.extend(switches)
+    devices.extend(fittings)
+  }
+
+  devices
+}
+
+spec fn lamp_of(device: Device) -> Int {
+  match device {
+    :supply => -1
+    :switch(place) => place.lamp
+    :fitting(lamp, _) => lamp
+  }
 }

@@ -1,8 +1,7 @@
 import sim
 import ./boats
-import ./circuit { Pin }
+import ./plan { Switch }
 import ./reader
-import ./wiring { Device }
 
 // A test bench, which knows nothing of nets. It follows the joints and the switches' contacts, as a
 // continuity tester would, and tells a switch's kind from the terminals that are wired.
@@ -112,5 +111,30 @@ test "the inspection rejects a device that's left out of its box" {
 test "the inspection rejects a net that's in two pieces" {
   var wiring = hall()
   _ = wiring.boxes.remove(1)
-  expect not is_each_net_in_one_piece(wiring)
+  expect not is_each_net_in_one_piece(wiring.boxes.flat_map(box => box.joints))
+}
+
+test "the inspection rejects a terminal that has no wire" {
+  wiring = hall()
+  var joints = wiring.boxes.flat_map(box => box.joints)
+  expect is_each_terminal_wired(wiring.plan, joints)
+  dropped = each(joints.flat_map(joint => joint.ends).filter(end => end is :pin(_, _)))
+  for edit joint in joints { joint.ends.retain(end => end != dropped) }
+  expect not is_each_terminal_wired(wiring.plan, joints)
+}
+
+test "the inspection lets routing reorder a lamp's switches, but not lose, repeat or move one" {
+  var listed = hall().plan
+  listed.lamps[0].switches.push(Switch { name: "exit", box: 0 })
+  [entry, exit] = listed.lamps[0].switches else panic("it has two switches")
+  (switches, is_allowed): (List<Switch>, Bool) = each(
+    ([exit, entry], true),
+    ([entry], false),
+    ([entry, entry], false),
+    ([entry, exit, exit], false),
+    ([entry, Switch { name: "exit", box: 1 }], false),
+  )
+  var routed = copy listed
+  routed.lamps[0].switches = switches
+  expect is_same_boat(listed, routed) == is_allowed
 }

@@ -70,7 +70,7 @@ fn Device.pins(self, is_earthed: Bool) -> List<Pin> {
   pins
 }
 
-fn Device.net_at(self, pin: Pin) -> Net? {
+pub fn Device.net_at(self, pin: Pin) -> Net? {
   match (self, pin) {
     (:switch(place), _) => place.net_at(pin)
     (:supply, :line) => :feed
@@ -88,14 +88,12 @@ pub fn Wiring.ends_of(self, part: Part) -> List<End> {
   }
 }
 
-// The net that an end belongs to.
-pub fn Wiring.net_at(self, end: End) -> Net {
-  net = match end {
-    :core(cable, core) => @fills[cable].net_in(core)
+// The net that an end belongs to, or none if there's no such core or terminal.
+pub fn Wiring.net_at(self, end: End) -> Net? {
+  match end {
+    :core(cable, core) => (try @fills.get(cable)).net_in(core)
     :pin(device, pin) => device.net_at(pin)
   }
-
-  net else panic("an end comes from ends_of")
 }
 
 // The parts in each box. A cable that isn't used is left out.
@@ -124,7 +122,8 @@ pub fn Wiring.parts_by_box(self) -> List<List<Part>> {
 fn Wiring.open_box(self, parts: [Part]) -> OpenBox {
   var ends_by_net = Map<Net, List<End>>()
   for end in parts.flat_map(part => @ends_of(part)) {
-    ends_by_net.get_or_insert(@net_at(end), []).push(end)
+    net = @net_at(end) else panic("each of a part's ends has a net")
+    ends_by_net.get_or_insert(net, []).push(end)
   }
 
   OpenBox {
