@@ -6,7 +6,7 @@ import ./circuit { Net, Pin, Place, has_contact }
 pub data Step { place: Place, from: Pin, to: Pin }
 
 // A closed contact conducts in both directions.
-spec fn is_closed(flips: [List<Bool>], step: Step) -> Bool {
+pub spec fn is_closed(flips: [List<Bool>], step: Step) -> Bool {
   place = step.place
   chain = flips.get(place.lamp) else return false
   if place.count != chain.size { return false }
@@ -15,7 +15,7 @@ spec fn is_closed(flips: [List<Bool>], step: Step) -> Bool {
     or has_contact(place.kind(), is_flipped, step.to, step.from)
 }
 
-spec fn leads_from_feed(flips: [List<Bool>], path: [Step], net: Net) -> Bool {
+pub spec fn leads_from_feed(flips: [List<Bool>], path: [Step], net: Net) -> Bool {
   step = path.last() else return net == :feed
   previous = step.place.net_at(step.from) else return false
   is_closed(flips, step)
@@ -23,9 +23,12 @@ spec fn leads_from_feed(flips: [List<Bool>], path: [Step], net: Net) -> Bool {
     and leads_from_feed(flips, path[..path.size - 1], previous)
 }
 
+// A path of any length.
+pub spec data Walk { steps: List<Step> }
+
 // A net is live if any path of closed contacts leads to it from the feed.
 pub spec fn is_live(flips: [List<Bool>], net: Net) -> Bool {
-  any path: [Step] { leads_from_feed(flips, path, net) }
+  any walk: Walk { leads_from_feed(flips, walk.steps, net) }
 }
 
 pub proof fn the_supply_is_never_shorted(flips: [List<Bool>]) {
@@ -62,13 +65,19 @@ pub proof fn lit_when_odd(flips: [List<Bool>], lamp: Int) {
 
   claim is_live(flips, :switched(lamp)) == is_odd(flips[lamp], flips[lamp].size)
 
-  prove every path: [Step] {
-    if leads_from_feed(flips, path, :switched(lamp)) { should_be_live(flips, :switched(lamp)) }
+  prove every walk: Walk {
+    if leads_from_feed(flips, walk.steps, :switched(lamp)) {
+      should_be_live(flips, :switched(lamp))
+    }
   } by {
-    no_stray_path(flips, path, :switched(lamp))
+    no_stray_path(flips, walk.steps, :switched(lamp))
   }
 
   path_reaches(flips, lamp, flips[lamp].size)
+  spec found = Walk { steps: path_through(flips, lamp, flips[lamp].size) }
+  prove if is_odd(flips[lamp], flips[lamp].size) {
+    leads_from_feed(flips, found.steps, :switched(lamp))
+  }
 }
 
 // Whether an odd number of the first `count` switches are flipped.
@@ -127,4 +136,21 @@ proof fn path_reaches(flips: [List<Bool>], lamp: Int, count: Int) {
   claim if count == flips[lamp].size and ends_odd { leads_from_feed(flips, path, :switched(lamp)) }
 
   if count > 0 { path_reaches(flips, lamp, count - 1) }
+}
+
+pub proof fn live_past_a_contact(flips: [List<Bool>], step: Step) {
+  claim if is_closed(flips, step)
+      and step.place.net_at(step.from) is some(from)
+      and is_live(flips, from) {
+    step.place.net_at(step.to) is some(to) and is_live(flips, to)
+  }
+
+  from = step.place.net_at(step.from) else return
+  to = step.place.net_at(step.to) else return
+  prove every walk: Walk {
+    if is_closed(flips, step) and leads_from_feed(flips, walk.steps, from) { is_live(flips, to) }
+  } by {
+    spec longer = Walk { steps: walk.steps + [step] }
+    prove leads_from_feed(flips, longer.steps, to)
+  }
 }

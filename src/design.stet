@@ -53,19 +53,21 @@ pub spec fn keeps_nets_whole(joints: [Joint]) -> Bool {
   }
 }
 
+pub spec data Marks { of_joint: List<Bool> }
+
 // Two joints are connected if no way of marking the joints can tell them apart without a core
 // having a different mark at each end.
 pub spec fn are_connected(joints: [Joint], a: Int, b: Int) -> Bool {
-  every marks: [Bool] {
-    if follows_cores(joints, marks) { marks.get(a) == marks.get(b) }
+  every marks: Marks {
+    if follows_cores(joints, marks) { marks.of_joint.get(a) == marks.of_joint.get(b) }
   }
 }
 
-pub spec fn follows_cores(joints: [Joint], marks: [Bool]) -> Bool {
+pub spec fn follows_cores(joints: [Joint], marks: Marks) -> Bool {
   every a in 0..joints.size {
     every b in 0..joints.size {
       every end in joints[a].ends {
-        if joints[b].ends.has(end) { marks.get(a) == marks.get(b) }
+        if joints[b].ends.has(end) { marks.of_joint.get(a) == marks.of_joint.get(b) }
       }
     }
   }
