@@ -44,6 +44,10 @@ pub fn Insulation.label(self) -> Text {
 
 // Nobody can tell which of a wire's two colors is the stripe.
 pub fn Insulation.looks_like(self, other: Insulation) -> Bool {
+  claim result == every color: Color {
+    (color == @base or color == @stripe) == (color == other.base or color == other.stripe)
+  }
+
   self == other or (@base == other.stripe and @stripe == other.base)
 }
 
@@ -95,6 +99,14 @@ pub data LooksProtective { role: Role }
 
 // A role that wasn't chosen has its usual color.
 pub fn Colors.new(take chosen: Map<Role, Insulation>) -> Colors {
+  // It refuses only colors that clash, and keeps those that it accepts.
+  claim fails == Role.all.any(role => is_mistakable(old chosen, role))
+  claim if succeeds {
+    every role: Role {
+      if (old chosen).get(role) is some(color) { result.of_role(role) == color }
+    }
+  }
+
   for role in Role.all {
     if is_mistakable(chosen, role) { fail LooksProtective { role } }
   }

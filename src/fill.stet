@@ -45,7 +45,15 @@ pub fn Fill.net_in(self, core: Core) -> Net? {
 }
 
 pub fn Fill.cores_in_use(self) -> List<Core> {
+  claim every core: Core { result.has(core) == (@net_in(core) is not none) }
+
   var cores = List.filled_by(@working.size, index => Core.working(index))
+  prove every index: Size {
+    if index < @working.size {
+      cores[index] == :working(index) and cores.has(:working(index))
+    }
+  }
+
   if @has_protective { cores.push(:protective) }
   cores
 }
@@ -63,6 +71,10 @@ pub fn has_core(cable: Cores, core: Core) -> Bool {
 
 // The conductors that a cable lacks. A spare of one kind never makes up for the other.
 pub fn shortage(needs: Cores, cable: Cores) -> Cores {
+  // Adding what's lacking is enough, and nothing less would be.
+  claim cable.working + result.working == max(needs.working, cable.working)
+  claim result.has_protective == (needs.has_protective and not cable.has_protective)
+
   Cores {
     working: max(needs.working - cable.working, 0),
     has_protective: needs.has_protective and not cable.has_protective,
@@ -72,6 +84,7 @@ pub fn shortage(needs: Cores, cable: Cores) -> Cores {
 pub fn Fill.is_too_much_for(self, cable: Cores) -> Bool {
   // A cable is flagged exactly when some wire has been given a core that the cable doesn't have.
   claim result == any core: Core { @net_in(core) is not none and not has_core(cable, core) }
+  claim result == (@working.size > cable.working or (@has_protective and not cable.has_protective))
 
   prove (@net_in(:protective) is not none) == @has_protective
   prove (@net_in(:working(cable.working)) is not none) == (@working.size > cable.working)

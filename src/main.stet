@@ -2,7 +2,7 @@
 import cli
 import io
 import system
-import ./design { design }
+import ./design { design, is_faithful }
 import ./plan { Plan }
 import ./reader
 import ./report
@@ -46,6 +46,8 @@ fn read_plan(bytes: [u8]) -> Plan {
 }
 
 fn save_drawing(wiring: Wiring, file: cli.File, source: Source) {
+  proved require is_faithful(wiring)
+
   {
     if source.file is some(plan)
         and io.stat(file.path()) is some(target)
@@ -60,6 +62,13 @@ fn save_drawing(wiring: Wiring, file: cli.File, source: Source) {
 }
 
 fn run(options: Options) {
+  // It only succeeds if no cable lacks a core.
+  claim if succeeds {
+    any design(_) returned wiring {
+      every id in 0..wiring.plan.cables.size { not report.lacks_a_core(wiring, id) }
+    }
+  }
+
   source = read_source(options.plan) catch e { fail Problem { exit: :bad_input, message: "{e}" } }
   wiring = design(read_plan(source.bytes))
   if options.svg is some(file) { save_drawing(wiring, file, source) }
@@ -74,6 +83,8 @@ fn run(options: Options) {
 }
 
 fn main() -> u8 {
+  claim if result == 0 { run never failed }
+
   options = cli.read<Options>("houseboat") catch e { return cli.report(e) }
   run(options) catch problem {
     return io.report(problem.exit.code, "houseboat: {system.unquoted_line(problem.message)}")

@@ -1,7 +1,8 @@
 // The lists that the command prints.
 import unicode
 import ./circuit { Net, Place }
-import ./fill { Fill, has_core, shortage }
+import ./design { is_faithful }
+import ./fill { Core, Fill, has_core, shortage }
 import ./plan { Cable, Cores, Plan }
 import ./wiring { Device, End, OpenBox, Wiring }
 
@@ -9,10 +10,37 @@ pub fn is_short(cable: Cable, fill: Fill) -> Bool {
   cable.cores is some(cores) and fill.is_too_much_for(cores)
 }
 
+// Whether some wire has been given a core that this cable doesn't have.
+pub spec fn lacks_a_core(wiring: Wiring, id: Size) -> Bool {
+  any core: Core {
+    wiring.net_at(:core(id, core)) is not none and is_missing(wiring.plan, :core(id, core))
+  }
+}
+
 pub fn short_cables(wiring: Wiring) -> List<Text> {
+  spec cables = wiring.plan.cables
+  claim every id in 0..cables.size {
+    if lacks_a_core(wiring, id) { result.has(cables[id].name) }
+  }
+
+  claim every name in result {
+    any id in 0..cables.size { cables[id].name == name and lacks_a_core(wiring, id) }
+  }
+
   var names = List<Text>()
   for id, cable in wiring.plan.cables {
-    if is_short(cable, wiring.fills[id]) { names.push(cable.name) }
+    invariant every done in 0..id {
+      if lacks_a_core(wiring, done) { names.has(cables[done].name) }
+    }
+
+    invariant every name in names {
+      any done in 0..id { cables[done].name == name and lacks_a_core(wiring, done) }
+    }
+
+    fill = wiring.fills[id]
+    prove every core: Core { wiring.net_at(:core(id, core)) == fill.net_in(core) }
+    prove is_short(cable, fill) == lacks_a_core(wiring, id)
+    if is_short(cable, fill) { names.push(cable.name) }
   }
 
   names
@@ -134,6 +162,8 @@ fn section(title: Str, lines: [Text]) -> Text {
 }
 
 pub fn report(wiring: Wiring) -> Text {
+  proved require is_faithful(wiring)
+
   plan = wiring.plan
   var sections: List<Text> = [
     section("Cables", cable_table(wiring) + cable_remarks(wiring)),

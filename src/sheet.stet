@@ -2,6 +2,7 @@
 import markup
 import ./box_drawing { Columns, draw_box, draw_wire, text_width }
 import ./colors { Role }
+import ./design { is_faithful }
 import ./report { cable_remarks, cable_table, is_short }
 import ./wiring { Wiring }
 
@@ -66,6 +67,8 @@ fn key_panel(wiring: Wiring) -> Panel {
 }
 
 pub fn draw(wiring: Wiring) -> Text {
+  proved require is_faithful(wiring)
+
   columns = Columns(wiring)
   cables = cable_panel(wiring)
   key = key_panel(wiring)
