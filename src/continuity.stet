@@ -3,9 +3,7 @@
 // flips[lamp][index] is the position of that switch.
 import ./circuit { Net }
 import ./current { Step, Walk, is_closed, is_live, leads_from_feed }
-import ./design {
-  Marks, are_connected, follows_cores, is_faithful, is_mounted, is_wired, joints_of,
-}
+import ./design { Marks, follows_cores, is_faithful, is_mounted, is_wired, joints_of }
 import ./plan { BoxId, Plan }
 import ./wiring { Device, End, Wiring }
 
@@ -52,8 +50,9 @@ pub proof fn the_wires_never_short_the_supply(wiring: Wiring, flips: [List<Bool>
 
   claim not reaches(wiring, flips, supply_line, end)
 
+  // Current gets only to live nets, and neither of these is ever live.
   powered_is_live(wiring, flips, end)
-  current.the_supply_is_never_shorted(flips)
+  current.the_supply_is_never_shorted(flips)  // That's the rule for nets.
 }
 
 pub proof fn a_switch_changes_its_fittings_and_no_others(
@@ -74,8 +73,10 @@ pub proof fn a_switch_changes_its_fittings_and_no_others(
   claim (is_lit(wiring, after, watched, box) != is_lit(wiring, before, watched, box))
     == (watched == lamp)
 
+  // Both before and after, the fitting follows its lamp's net, and so the rule for nets carries
+  // over.
   lit_when_live(wiring, before, watched, box)
-  lit_when_live(wiring, after, watched, box)
+  lit_when_live(wiring, after, watched, box)  // It's the same rule, for the new positions.
   current.a_switch_changes_its_lamp_and_no_other(before, after, lamp, index, watched)
 }
 
@@ -220,12 +221,9 @@ proof fn spreads_over_net(wiring: Wiring, flips: [List<Bool>], start: End, from:
     one_step_further(wiring, flips, start, end, joints[at].ends[0])
   }
 
+  // So both ends of a core have one mark, and a net that's whole has one mark throughout.
   spec marking = Marks { of_joint: marks }
   prove follows_cores(joints, marking)
-  a = joints.find_where(joint => joint.ends.has(from)) else return
-  b = joints.find_where(joint => joint.ends.has(to)) else return
-  prove are_connected(joints, a, b)
-  prove marking.of_joint.get(a) == marking.of_joint.get(b)
 }
 
 proof fn one_step_further(wiring: Wiring, flips: [List<Bool>], start: End, from: End, to: End) {

@@ -74,10 +74,6 @@ pub proof fn lit_when_odd(flips: [List<Bool>], lamp: Int) {
   }
 
   path_reaches(flips, lamp, flips[lamp].size)
-  spec found = Walk { steps: path_through(flips, lamp, flips[lamp].size) }
-  prove if is_odd(flips[lamp], flips[lamp].size) {
-    leads_from_feed(flips, found.steps, :switched(lamp))
-  }
 }
 
 // Whether an odd number of the first `count` switches are flipped.

@@ -130,19 +130,14 @@ fn is_each_net_in_one_piece(joints: [Joint]) -> Bool {
 
   var pieces = graph.UnionFind(), first_joint = Map<End, Size>()
   for at, joint in joints {
+    // Joints are only put in one piece if cores connect them.
     invariant every k in 0..joints.size { are_connected(joints, k, pieces.smallest_in_set(k)) }
     invariant every end, first in first_joint {
       first < joints.size and joints[first].ends.has(end)
     }
 
     for end in joint.ends {
-      invariant every k in 0..joints.size { are_connected(joints, k, pieces.smallest_in_set(k)) }
-      invariant every seen, first in first_joint {
-        first < joints.size and joints[first].ends.has(seen)
-      }
-
       first = first_joint.get_or_insert(end, at)
-      prove are_connected(joints, at, first)
       _ = pieces.union(at, first)
     }
   }
@@ -182,10 +177,6 @@ fn devices_of(plan: Plan) -> List<Device> {
 
   var devices: List<Device> = [:supply]
   for id, lamp in plan.lamps {
-    invariant every device: Device {
-      if is_mounted(plan, device) and lamp_of(device) < id { devices.has(device) }
-    }
-
     count = lamp.switches.size
     switches = List.filled_by(count, index => Device.switch(Place { lamp: id, index, count }))
     fittings = lamp.boxes.map(box => Device.fitting(id, box))
@@ -195,18 +186,9 @@ fn devices_of(plan: Plan) -> List<Device> {
       }
     }
 
-    prove every box in lamp.boxes { fittings.has(:fitting(id, box)) }
     devices.extend(switches)
     devices.extend(fittings)
   }
 
   devices
-}
-
-spec fn lamp_of(device: Device) -> Int {
-  match device {
-    :supply => -1
-    :switch(place) => place.lamp
-    :fitting(lamp, _) => lamp
-  }
 }
