@@ -111,19 +111,40 @@ test "an earlier lamp makes room for a later one that has no other way" {
     == ["2+E", "1+E", "1+E", "2+E"]
 }
 
-test "two lamps are both rechained to save a feed that neither could save alone" {
-  expect needs("""
+fn twins(cores: Str) -> Text {
+  """
     box aft fore
     supply in aft
-    cable C from aft to fore {each("", "cores 7+E", "cores 9+E")}
+    cable C from aft to fore {cores}
     switch a1 in fore
     switch a2 in aft
     lamp a in aft fore by a1 a2
     switch b1 in fore
     switch b2 in aft
     lamp b in aft fore by b1 b2
+    """
+}
+
+test "two lamps are both rechained to save a feed that neither could save alone" {
+  expect needs(twins(each("", "cores 7+E", "cores 9+E"))) == ["7+E"]
+}
+
+test "another lamp's switches stay as listed when the search rechains those two" {
+  plan = reader.read("""
+    {twins("")}
+    box stern port starboard deck
+    cable T from aft to stern
+    cable P from aft to port
+    cable S from aft to starboard
+    cable D from aft to deck
+    switch first in stern
+    switch p in port
+    switch s in starboard
+    switch last in deck
+    lamp deck in deck by first {each("p s", "s p")} last
     """)
-    == ["7+E"]
+  routed = route(plan)
+  expect routed.fills[0].needs().label() == "7+E" and routed.plan.lamps[2] == plan.lamps[2]
 }
 
 test "six lamps are chained so that they all fit, though no one change gets there" {
@@ -198,13 +219,43 @@ fn score_of(routed: Routed, listed: Plan) -> model.Score {
   model.score(listed, routed.fills.map(fill => fill.working.size), routed.plan.lamps)
 }
 
-test "no wiring lacks fewer conductors, takes less wire or reorders fewer lamps" (seed: u32) {
-  plan = boats.random_boat(seed, max_lamps: 2, max_switches: 3)
+// No wiring lacks fewer conductors, takes less wire or reorders fewer lamps, and the model has one
+// that's as good.
+fn expect_best(plan: Plan) {
   routed = route(plan)
   (missing, wire, reordered) = score_of(routed, plan)
   expect routed.is_best
   expect not model.can_wire(plan, under: (missing, wire, reordered))
   expect model.can_wire(plan, under: (missing, wire, reordered + 1))
+}
+
+test "with up to three rings, two lamps get the best wiring" (seed: u32) {
+  expect_best(boats.random_boat(seed, max_lamps: 2, max_switches: 3))
+}
+
+test "with a ring, four lamps get the best wiring" {
+  set_time_limit(120s)
+  var crowded = 0
+  for seed in u32(0)..100 {
+    plan = boats.random_boat(seed, max_lamps: 4, max_switches: 2, max_boxes: 5, max_rings: 1)
+    expect_best(plan)
+    crowded += Int(plan.lamps.size > 2 and plan.cables.size == plan.boxes.size)
+  }
+
+  expect crowded >= 10
+}
+
+test "with rings, a chain of up to five switches gets the best wiring" {
+  set_time_limit(120s)
+  for seed in u32(0)..150 {
+    expect_best(boats.random_boat(seed, max_lamps: 1, max_switches: 5, max_rings: 2))
+  }
+}
+
+test "a longer chain around a ring isn't said to be the best" {
+  (listed, is_best): (List<Int>, Bool) = each(([1, 2, 3, 4, 5], true), ([1, 2, 3, 4, 5, 6], false))
+  plan = reader.read("{corridor(listed)}\ncable back from b{listed.size} to b0")
+  expect route(plan).is_best == is_best
 }
 
 test "with no rings, many lamps get the best wiring" (seed: u32) {
