@@ -291,10 +291,26 @@ fn fitted_tightly(take plan: Plan, seed: u32) -> Plan {
   plan
 }
 
-test "a large boat with no rings isn't flagged if it has just enough cores" (seed: u32) {
+fn tight_boat(seed: u32) -> Plan {
   boat = boats.random_boat(seed, max_lamps: 15, max_switches: 8, max_boxes: 30, max_rings: 0)
-  routed = route(fitted_tightly(boat, seed))
+  fitted_tightly(boat, seed)
+}
+
+// No budget is enough for every boat, so this one is ten times the usual.
+test "a large boat with no rings isn't flagged if it has just enough cores" (seed: u32) {
+  routed = route(tight_boat(seed), Budget { steps: 10 * usual_budget.steps })
   expect routed.is_best and report.short_cables(connect(routed)) == []
+}
+
+// The listed seeds ran out of budget until the search looked for a fit first. One still does, but
+// only after it has found a fit.
+test "the usual budget finds a fit for these large boats with just enough cores" {
+  set_time_limit(120s)
+  for seed in List.filled_by(100, seed => u32(seed)) + [633, 1280, 1316, 2495, 1213923868] {
+    routed = route(tight_boat(seed))
+    expect (seed, routed.is_best) == (seed, seed != 633)
+    expect report.short_cables(connect(routed)) == []
+  }
 }
 
 test "a boat with rings that has just enough cores is never flagged as its best" (seed: u32) {

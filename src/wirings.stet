@@ -1,6 +1,6 @@
 // Searches all the wirings of a boat: each order of a lamp's switches, and each path for each leg.
 import graph
-import ./choice { Budget, OutOfBudget, Usage, Way, choose }
+import ./choice { Budget, Choice, OutOfBudget, Usage, Way, choose }
 import ./cost { Cost, Tariff }
 import ./legs { Bundle, Leg, Run, legs_of }
 import ./orders { max_permuted_switches, permutations, tour }
@@ -136,6 +136,22 @@ fn Option.way(self, plan: Plan) -> Way {
   }
 }
 
+// A cable that's flagged needlessly matters more than some extra wire, so a fit gets this many
+// budgets.
+const fit_effort = 4
+
+// Asking for a wiring that fits rules out far more at once. Otherwise the budget can all go on
+// saving wire among wirings that lack conductors.
+fn choose_fit_first(tariffs: [Tariff], ways: [List<Way>], to_beat: Cost, budget: Budget) -> Choice {
+  if to_beat.missing > 0 {
+    fitting =
+      choose(tariffs, ways, Cost { missing: 1 }, Budget { steps: fit_effort * budget.steps })
+    if fitting.ways is not none { return fitting }
+  }
+
+  choose(tariffs, ways, to_beat, budget)
+}
+
 // `plan` has each lamp's switches in their order from the feed, and `runs` has each of its legs.
 pub data Laying { plan: Plan, runs: List<Run> }
 
@@ -149,7 +165,7 @@ pub fn find_better(plan: Plan, to_beat: Cost, budget: Budget) -> Finding {
   demands = sketches.map(demand => demand.flat_map(sketch => sketch.options()))
   ways = demands.map(options => options.map(option => option.way(plan)))
   tariffs = plan.cables.map(cable => Tariff(cable, plan.supply.is_earthed))
-  choice = choose(tariffs, ways, to_beat, survey.budget)
+  choice = choose_fit_first(tariffs, ways, to_beat, survey.budget)
   better = choice.ways.map(picks => {
     var laying = Laying { plan, runs: [] }
     for demand, pick in picks {
