@@ -8,8 +8,11 @@
   `unearthed`, as a 12 V battery is, and then none is run. A cable's protective core still isn't
   used for anything else.
 - **Must a lamp's current go out and come back in the same cable?** The spec doesn't ask for it. It
-  always does unless the cable routes form a ring, or two cables join the same boxes. There each
-  conductor takes its own best way, which may matter near a compass or through a steel bulkhead.
+  always does unless the cable routes form a ring, or two cables join the same boxes. There the
+  feed, the return, the switched conductor and each pair of links take their own best ways, which
+  may matter near a compass or through a steel bulkhead.
+- **May the two links between a pair of switches take different cables?** They never do. So on a
+  ring, a cable may be flagged although parting the pair would fit.
 
 ## Rules that must always hold
 1. Flipping any switch of a lamp changes that lamp and no other, however the other switches stand.
@@ -18,10 +21,13 @@
 4. Every cable with too few conductors is flagged, and no other cable is.
 5. Conductors run only in the cables that I listed, and each is connected at both ends.
 6. The drawing shows the same connections as the list, and sorting its wires changes none of them.
+7. Unless the list says that there are too many wirings to try, no other wiring lacks fewer
+   conductors, or lacks as few and takes less wire.
 
 ## Other rules
-- Routing looks first for the fewest missing conductors, and then for the least wire. A cable with
-  no length counts as 1 m. A length is from 0.01 to 10,000 m, with at most two decimals.
+- Routing looks first for the fewest missing conductors, and then for the least wire. Both are
+  totals for the boat, and count protective conductors too. A cable with no length counts as 1 m. A
+  length is from 0.01 to 10,000 m, with at most two decimals.
 - A lamp's switches are chained in the order that routes best, or as listed if none is better.
 - Lamps share one feed and one return in a cable. Switches break the feed, and never the return.
 - On an earthed supply, each cable that's used has a protective conductor, and so does each lamp and
@@ -36,5 +42,6 @@
   a switch works no lamp, or if no cables lead from the supply to a lamp or a switch.
 - Names are case-sensitive. Boxes, cables, switches and lamps each have their own, so a lamp may
   be named after its box. A lamp can't be in a box named `by`.
-- The plan `-` is read from standard input. `--svg` replaces its file, unless that's the plan.
+- The plan `-` is read from standard input. `--svg` replaces its file, unless that's the plan,
+  even one that's given as `- < FILE`.
 - The same plan always gives the same list and drawing.

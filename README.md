@@ -21,8 +21,15 @@ That example has one cable that's too small, so the list begins:
 Then come each lamp's switches in order from the feed, and each box's connections. There `X1` is a
 connector, `direct` is a wire that goes straight to a terminal, and `C2:3` is core 3 of cable C2.
 
-It exits with 1 if a cable has too few conductors (the list and drawing are still made), with 2 for a
-mistake in the plan or the command, and with 3 if it couldn't write its output.
+It chooses the wiring that lacks the fewest conductors, and of those the one with the least wire. If
+a boat has too many wirings to try them all, a line below the table of cables says so. The wiring
+still works, but another might take less, or fit a cable that was flagged. That's rare on a boat of
+30 boxes with no rings in its routes. It's likely with several rings, with a ring and tight cables
+or long chains of switches, or with well over a hundred boxes.
+
+It exits with 1 if a cable has too few conductors (the list and drawing are still made), with 2 for
+a mistake in the plan or the command, and with 3 if it couldn't write its output (or 141 if a pipe's
+reader went away).
 
 ## Writing a plan
 
@@ -50,26 +57,46 @@ Lines may come in any order, a name is one word, and `#` begins a comment.
 A color is black, brown, gray, white, red, orange, yellow, green, blue, light-blue, dark-blue,
 turquoise, violet, pink or tan, or two of those for a striped wire.
 
-Makers label their switches differently, so go by the contacts in the drawing. The command doesn't
-size conductors or fuses, or check wiring regulations.
+Makers label their switches differently, so go by the contacts in the drawing. A solid contact is
+closed as the switch is drawn, and a dashed one closes when it's flipped. The command doesn't size
+conductors or fuses, or check wiring regulations.
 
 ## How sure it is
+**Checked on every run:** a wiring is inspected, and the command stops if it fails. It has to have
+the plan's own lamps and switches, a wire on each of their terminals, just the connections that the
+circuit calls for, and no loose end. That every plan gets a wiring that passes is only tested.
+
 **Proved,** for any number of lamps and switches:
-- In the circuit that it wires to, flipping a switch changes its lamp and no other, however the
-  other switches stand. No position joins the feed to the return or to the protective conductor.
-- A cable's protective core is given nothing else to carry, and no other core stands in for it.
-- The rule that flags a cable does so exactly when a wire was given a core that the cable lacks.
-- No other wire is given the protective conductor's color.
+- Only a wiring that passed is listed or drawn. In any such wiring, following its joints, cores and
+  switch contacts:
+  - Flipping a switch changes each fitting of its lamp and no other, however the other switches
+    stand. A lamp is off while none of its switches is flipped.
+  - No position of the switches joins the feed to the return or to a protective conductor.
+  - A protective core or an earth terminal is connected only to others like it. On an earthed
+    supply, the earth reaches each switch and fitting.
+- The cables that are found to be short are exactly those where a wire was given a core that the
+  cable lacks. If there's one, the command doesn't exit with 0.
+- No other wire is given the protective conductor's color, and no other choice among the known
+  colors is refused.
 
-**Checked on every run,** before anything is printed or drawn: the cores and terminals in the boxes
-are joined exactly as that circuit says, with no loose end.
+The proofs are about the wiring in memory, once the plan has been read and before it's turned into
+text or a picture. They suppose that a flagged cable gets its missing cores, and that switches have
+the contacts in `has_contact` (src/circuit.stet).
 
-**Only tested:** reading the plan; putting each device in its box, and which terminals of a lamp and
-the supply are which; the printed list, its flags and the exit code; and the drawing. Random boats
-have their switches flipped on a simulated bench, and their drawings traced wire by wire.
+**Only tested:**
+- *Reading the plan, putting each device and cable in its boxes, and the printed list.* A simulated
+  electrician wires random boats from just the plan's text and the list, with his own table of
+  contacts. He checks each flag, color and label and the exit code, and tries the switches.
+- *The drawing.* A script follows each wire by its coordinates and compares it with the list. It
+  then builds the circuit from the drawn wires and contacts, sees that the lamps are off as drawn,
+  and tries the switches. It needs python3.
+- *That the wiring is the best.* It's compared with models that try everything. With no rings, those
+  cover seven lamps of three switches, or two of seven. With rings, they cover four lamps of two
+  switches, two of three, or one of five. Boats of up to 30 boxes and no rings are also given just
+  enough cores, and have to fit. Of the search itself, only one step in its estimate of costs is
+  proved.
+- *Sorting the wires.* It doesn't try everything, but finds the fewest crossings for each small box
+  in the tests.
 
-Routing and sorting are searches that don't try everything. On the small boats in the tests, they
-find a wiring that fits whenever there is one, and the fewest crossings for each small box. But where
-routes form rings, or a lamp has more than five switches, a cable might be flagged although some
-other wiring would fit. A boat of 30 boxes takes a tenth of a second, and one of 300 boxes with
+A boat of 30 boxes takes about 0.1 s, or 0.2 s with rings and tight cables. One of 300 boxes with
 cables that are too small takes half a minute.
