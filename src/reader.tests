@@ -108,3 +108,11 @@ test "a plan needs a supply and a lamp" {
 }
 
 test "a line has to begin with a keyword" { expect read("socket a") fails Mistake { line: 1, .. } }
+
+test "a line that follows a comment and a lone CR isn't lost" {
+  expect read("{hall}\n# my colors\rcolor feed red") fails Mistake { line: 7, .. }
+}
+
+test "a line that follows a line separator isn't read as more boxes" {
+  expect read("{hall}\nbox shed\u{2028}color feed red") fails Mistake { line: 7, .. }
+}
