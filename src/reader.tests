@@ -1,3 +1,4 @@
+import random
 import ./boats
 
 const hall = """
@@ -115,4 +116,42 @@ test "a line that follows a comment and a lone CR isn't lost" {
 
 test "a line that follows a line separator isn't read as more boxes" {
   expect read("{hall}\nbox shed\u{2028}color feed red") fails Mistake { line: 7, .. }
+}
+
+// All that Unicode counts as the end of a line.
+const line_breaks: List<Text> = [
+  "\n",
+  "\r\n",
+  "\r",
+  "\u{b}",
+  "\u{c}",
+  "\u{85}",
+  "\u{2028}",
+  "\u{2029}",
+]
+
+test "however its lines end, a plan is read as it looks or is refused" (seed: u32) {
+  written = boats.written(boats.random_boat(seed, max_lamps: 2, max_switches: 2))
+  var lines = written.lines().map(line => Text(line)) + ["color feed red", "", "# a remark"]
+  var rng = random.new(seed)
+  rng.shuffle(edit lines)
+  for edit line in lines {
+    if rng.chance(0.5) { line.add(" # a remark") }
+  }
+
+  plan = read(lines.join("\n"))
+  for at in 1..lines.size {
+    (above, below) = (lines[..at].join("\n"), lines[at..].join("\n"))
+    for line_break in line_breaks {
+      // Next to an LF, as a page break or a doubled CR is, it hides nothing.
+      expect read("{above}{line_break}\n{line_break}{below}") == plan
+
+      again = read("{above}{line_break}{below}") catch mistake {
+        expect mistake.line == at and not line_break.ends_with("\n")
+        continue
+      }
+
+      expect again == plan
+    }
+  }
 }
