@@ -42,6 +42,8 @@
   a switch works no lamp, or if no cables lead from the supply to a lamp or a switch.
 - Names are case-sensitive. Boxes, cables, switches and lamps each have their own, so a lamp may
   be named after its box. A lamp can't be in a box named `by`.
+- A line ends with LF or CR LF. Any other line break, such as a lone CR, is refused if it has text
+  on both sides, even in a comment.
 - The plan `-` is read from standard input. `--svg` replaces its file, unless that's the plan,
   even one that's given as `- < FILE`.
 - The same plan always gives the same list and drawing.

@@ -22,12 +22,21 @@ fn Line.mistake(self, message: Str) -> Mistake { Mistake { line: @number, messag
 
 fn Line.malformed(self) -> Mistake { @mistake("expected: {@keyword.form}") }
 
+// Some editors begin a new line at these and others don't, so we can't tell which was meant.
+fn is_stray_break(c: Char) -> Bool {
+  c is '\r' | '\u{b}' | '\u{c}' | '\u{85}' | '\u{2028}' | '\u{2029}'
+}
+
 fn split_lines(text: Str) -> List<Line> {
   var lines = List<Line>()
   for index, line in text.trim_prefix("\u{feff}").lines() {
+    number = index + 1
+    if unicode.trim(line).char_list().any(is_stray_break) {
+      fail Mistake { line: number, message: "the line has a line break that isn't LF or CR LF" }
+    }
+
     words = unicode.words(line.cut('#').0)
     first = words.first() else continue
-    number = index + 1
     if words.any(word => word.char_list().any(c => c.is_unsafe_to_print())) {
       fail Mistake { line: number, message: "the line has a control character" }
     }
