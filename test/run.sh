@@ -41,8 +41,14 @@ expect_text err 'would overwrite the plan'
 expect_exit 2 "$PROGRAM" link --svg plan
 expect_text err 'would overwrite the plan'
 cmp plan kept
+expect_exit 2 "$PROGRAM" - --svg plan <> plan
+cmp plan kept
 expect_exit 0 "$PROGRAM" - --svg kept < plan
 expect_text kept '<svg'
+
+# Nor does it replace the file that the list is going to.
+expect_exit 2 "$PROGRAM" plan --svg out
+expect_text err 'would overwrite the list'
 
 expect_exit 2 "$PROGRAM" missing
 expect_text err 'no such file or folder'
