@@ -50,6 +50,39 @@ expect_text kept '<svg'
 expect_exit 2 "$PROGRAM" plan --svg out
 expect_text err 'would overwrite the list'
 
+# That goes for each way of opening either file, and each name that it has. Any other file is replaced.
+cp plan kept-plan
+ln -s list list-link
+ln plan plan-twin
+touch list
+ln list list-twin
+for input in 'plan' 'link' '- < plan' '- <> plan' '- <&3' '/dev/stdin < plan' '/dev/fd/3'; do
+  for output in '> list' '>> list' '1<> list'; do
+    for svg in plan ./plan link plan-twin /dev/fd/3 list ./list list-link list-twin /dev/stdout other; do
+      (echo '# a title'; cat kept-plan) > plan
+      : > list
+      echo 'an old drawing' > other
+      command="exec 3< plan; read -r title <&3; \"\$PROGRAM\" $input --svg $svg $output"
+      if [ $svg = other ]; then
+        expect_exit 0 sh -c "$command"
+        expect_text other '</svg>'
+        expect_text list 'Box door'
+      else
+        expect_exit 2 sh -c "$command"
+        expect_text err 'would overwrite the'
+        cmp list /dev/null
+      fi
+      tail -n +2 plan | cmp - kept-plan
+    done
+  done
+done
+
+# A device or a pipe holds nothing that could be lost.
+expect_exit 0 sh -c '"$PROGRAM" plan --svg /dev/null > /dev/null'
+"$PROGRAM" plan --svg /dev/stdout | cat > both
+expect_text both '</svg>'
+expect_text both 'Box door'
+
 expect_exit 2 "$PROGRAM" missing
 expect_text err 'no such file or folder'
 
