@@ -45,5 +45,6 @@
 - A line ends with LF or CR LF. Any other line break, such as a lone CR, is refused if it has text
   on both sides, even in a comment.
 - The plan `-` is read from standard input. `--svg` replaces its file, unless that's the plan,
-  even one that's given as `- < FILE`.
+  even as `- < FILE`, or the file that the list is redirected to. A plan that comes through a pipe
+  can't be traced to its file.
 - The same plan always gives the same list and drawing.

@@ -25,18 +25,6 @@ table Exit    | code: u8 {
 
 data Problem { exit: Exit, message: Text }
 
-// The plan's bytes, and the file that they came from, even if that was by `houseboat - < FILE`.
-data Source { bytes: List<u8>, file: io.Stat? }
-
-fn read_source(plan: cli.FileOrDash) -> Source {
-  if plan.path() is some(path) {
-    return Source { bytes: io.reader(path).read_all(), file: io.stat(path) }
-  }
-
-  redirected = io.open_stdin() else return Source { bytes: io.read_stdin(), file: none }
-  Source { bytes: redirected.read_all(), file: redirected.stat() }
-}
-
 fn read_plan(bytes: [u8]) -> Plan {
   text = bytes.utf8() else fail Problem { exit: :bad_input, message: "the plan isn't UTF-8 text" }
   reader.read(text) catch mistake {
@@ -45,14 +33,21 @@ fn read_plan(bytes: [u8]) -> Plan {
   }
 }
 
-fn save_drawing(wiring: Wiring, file: cli.File, source: Source) {
+// Only a regular file counts, since a pipe or a terminal holds nothing that could be lost.
+fn would_overwrite(drawing: Path, other: Path) -> Bool {
+  io.stat(drawing)?.kind == :file and io.is_same_file(drawing, other)
+}
+
+fn save_drawing(wiring: Wiring, file: cli.File, plan: cli.FileOrDash) {
   proved require is_faithful(wiring)
 
   {
-    if source.file is some(plan)
-        and io.stat(file.path()) is some(target)
-        and plan.is_same_file(target) {
+    if would_overwrite(file.path(), plan.path() else "/dev/stdin") {
       fail Problem { exit: :bad_input, message: "the drawing would overwrite the plan" }
+    }
+
+    if would_overwrite(file.path(), "/dev/stdout") {
+      fail Problem { exit: :bad_input, message: "the drawing would overwrite the list" }
     }
 
     io.save_or_print(file.path(), add => add(sheet.draw(wiring)))
@@ -69,9 +64,12 @@ fn run(options: Options) {
     }
   }
 
-  source = read_source(options.plan) catch e { fail Problem { exit: :bad_input, message: "{e}" } }
-  wiring = design(read_plan(source.bytes))
-  if options.svg is some(file) { save_drawing(wiring, file, source) }
+  bytes = io.reader_or_stdin(options.plan.path()).read_all() catch e {
+    fail Problem { exit: :bad_input, message: "{e}" }
+  }
+
+  wiring = design(read_plan(bytes))
+  if options.svg is some(file) { save_drawing(wiring, file, options.plan) }
   io.with_stdout(print => print(report.report(wiring))) catch e {
     fail Problem { exit: :lost_output, message: "the list is incomplete: {e}" }
   }
