@@ -164,6 +164,22 @@ test "the drawing lists the cables, and has a key to the colors" with scenarios 
   })
 }
 
+// Each piece of text in a drawing, which a viewer lays out by itself.
+fn texts_in(drawing: Str) -> List<Text> {
+  drawing.split_text("<text").list()[1..].map(rest => {
+    (_, some(inside)) = rest.cut('>') else panic("a tag is closed")
+    Text(inside.cut('<').0)
+  })
+}
+
+test "a cable's numbers aren't drawn as part of a Hebrew name" with scenarios {
+  with_tool(() => {
+    _ = run_command("- --svg hall.svg", input: hall.replace("ceiling", "תקרה"))
+    drawing = read_file("hall.svg") else panic("the drawing was saved")
+    expect texts_in(drawing).filter(text => text.contains("תקרה") and text.contains("2+E")) == []
+  })
+}
+
 test "a name can't add markup to the drawing" with scenarios {
   with_tool(() => {
     expect run_command("- --svg hall.svg", input: hall.replace("door", "<b>&")).exit_code == 0
