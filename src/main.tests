@@ -180,6 +180,31 @@ test "a cable's numbers aren't drawn as part of a Hebrew name" with scenarios {
   })
 }
 
+// A viewer goes on from right to left after such a name, over any numbers and other such names,
+// until it meets a Latin letter.
+test "a name that's read from right to left moves nothing else in the drawing" (seed: u32)
+    with scenarios {
+  var boat = boats.random_boat(seed, max_lamps: 2, max_switches: 3)
+  for edit box in boat.boxes { box.add("א") }
+  for edit cable in boat.cables { cable.name.add("א") }
+  for edit lamp in boat.lamps {
+    lamp.name.add("א")
+    for edit switch in lamp.switches { switch.name.add("א") }
+  }
+
+  with_tool(() => {
+    _ = run_command("- --svg boat.svg", input: boats.written(boat))
+    texts = texts_in(read_file("boat.svg") else panic("the drawing was saved"))
+    expect boat.boxes.all(box => texts.has(box))
+    for text in texts {
+      words = text.words().list()
+      for at in 1..words.size {
+        if words[at - 1].contains("א") { expect words[at][0].is_letter() and words[at].is_ascii() }
+      }
+    }
+  })
+}
+
 test "a name can't add markup to the drawing" with scenarios {
   with_tool(() => {
     expect run_command("- --svg hall.svg", input: hall.replace("door", "<b>&")).exit_code == 0
