@@ -150,25 +150,27 @@ test "saves a drawing, even if a cable is flagged" with scenarios {
   })
 }
 
-test "the drawing lists the cables, and has a key to the colors" with scenarios {
-  with_tool(() => {
-    plan = hall.replace("door cores 3+E", "door cores 2+E") + "\ncolor feed red/white"
-    listed = run_command("- --svg hall.svg", input: plan).stdout.lines()
-    drawing = read_file("hall.svg") else panic("the drawing was saved")
-    for row in listed[1..6] { expect drawing.contains(">{row.trim()}</text>") }
-    expect drawing.lines()
-        .filter(line => line.contains("'flagged'"))
-        .map(line => line.contains(">B "))
-      == [true]
-    expect drawing.contains(">feed: red/white<")
-  })
-}
-
 // Each piece of text in a drawing, which a viewer lays out by itself.
 fn texts_in(drawing: Str) -> List<Text> {
   drawing.split_text("<text").list()[1..].map(rest => {
     (_, some(inside)) = rest.cut('>') else panic("a tag is closed")
     Text(inside.cut('<').0)
+  })
+}
+
+test "the drawing lists the cables, and has a key to the colors" with scenarios {
+  with_tool(() => {
+    plan = hall.replace("door cores 3+E", "door cores 2+E") + "\ncolor feed red/white"
+    listed = run_command("- --svg hall.svg", input: plan).stdout.lines()
+    drawing = read_file("hall.svg") else panic("the drawing was saved")
+    drawn = drawing.lines().map(line => Text(texts_in(line).join(" ").trim_prefix("Cables ")))
+    expect drawn.filter(line => not line.is_empty())[..5]
+      == listed[1..6].map(row => row.words().list().join(" "))
+    expect drawing.lines()
+        .filter(line => line.contains("'flagged'"))
+        .map(line => line.contains(">B<"))
+      == [true]
+    expect drawing.contains(">feed: red/white<")
   })
 }
 

@@ -52,8 +52,10 @@ fn verdict(cable: Cable, fill: Fill) -> Text {
   if spare == 0 { "ok" } else { "ok, {spare} spare" }
 }
 
-// A heading, and then a line for each cable.
-pub fn cable_table(wiring: Wiring) -> List<Text> {
+pub const cable_alignments: List<unicode.Align> = [:left, :left, :left, :right, :left, :left, :left]
+
+// The headings, and then a row for each cable.
+pub fn cable_table(wiring: Wiring) -> List<List<Text>> {
   boxes = wiring.plan.boxes
   var rows: List<List<Text>> = [["cable", "from", "to", "conductors", "needs", "has", "verdict"]]
   for id, cable in wiring.plan.cables {
@@ -69,7 +71,7 @@ pub fn cable_table(wiring: Wiring) -> List<Text> {
     ])
   }
 
-  aligned(rows, [:left, :left, :left, :right])
+  rows
 }
 
 // What's said below the table of cables.
@@ -156,7 +158,7 @@ pub fn report(wiring: Wiring) -> Text {
 
   plan = wiring.plan
   var sections: List<Text> = [
-    section("Cables", cable_table(wiring) + cable_remarks(wiring)),
+    section("Cables", aligned(cable_table(wiring), cable_alignments) + cable_remarks(wiring)),
     section("Lamps", lamp_table(plan)),
   ]
   for id, box in wiring.boxes {

@@ -3,7 +3,7 @@ import markup
 import ./box_drawing { Columns, draw_box, draw_wire, text_width }
 import ./colors { Role }
 import ./design { is_faithful }
-import ./report { cable_remarks, cable_table, is_short }
+import ./report { cable_alignments, cable_remarks, cable_table, is_short }
 import ./wiring { Wiring }
 
 const style: Html = embed "style.html"
@@ -28,21 +28,49 @@ fn panel(title: Str, lines: [Html], width: Int) -> Panel {
   }
 }
 
-fn cable_panel(wiring: Wiring) -> Panel {
-  rows = cable_table(wiring) + cable_remarks(wiring)
-  lines = List<Html>.filled_by(rows.size, at => {
-    class = if at == 0 or at > wiring.fills.size {
-      "note"
-    } else if is_short(wiring.plan.cables[at - 1], wiring.fills[at - 1]) {
-      "flagged"
-    } else {
-      "row"
+const column_gap = 15
+
+// The x at which each column begins, and then where another would.
+fn column_starts(rows: [List<Text>]) -> List<Int> {
+  var starts: List<Int> = [0]
+  for column in 0..cable_alignments.size {
+    width = rows.map(row => text_width(row[column], 12)).max() else panic("the table has a heading")
+    starts.push(starts[column] + width + column_gap)
+  }
+
+  starts
+}
+
+// Each cell is a text of its own. In one text, a name that's read from right to left would turn the
+// cells after it around.
+fn draw_row(cells: [Text], class: Str, starts: [Int], y: Int) -> Html {
+  texts = List<Html>.filled_by(cells.size, column => {
+    (x, anchor) = match cable_alignments[column] {
+      :left => (starts[column], "start")
+      :right => (starts[column + 1] - column_gap, "end")
     }
 
-    "<text class='{class}' y='{line_y(at)}' xml:space='preserve'>{rows[at]}</text>\n"
+    "<text class='{class}' x='{x}' y='{y}' text-anchor='{anchor}'>{cells[column]}</text>"
   })
 
-  width = rows.map(row => text_width(row, 12)).max() else panic("the table has a heading")
+  "{texts}\n"
+}
+
+fn cable_panel(wiring: Wiring) -> Panel {
+  rows = cable_table(wiring)
+  starts = column_starts(rows)
+  var lines: List<Html> = [draw_row(rows[0], "note", starts, line_y(0))]
+  for id, cable in wiring.plan.cables {
+    class = if is_short(cable, wiring.fills[id]) { "flagged" } else { "row" }
+    lines.push(draw_row(rows[id + 1], class, starts, line_y(lines.size)))
+  }
+
+  var width = starts[cable_alignments.size] - column_gap
+  for remark in cable_remarks(wiring) {
+    lines.push("<text class='note' y='{line_y(lines.size)}'>{remark}</text>\n")
+    width = max(width, text_width(remark, 12))
+  }
+
   panel("Cables", lines, width)
 }
 

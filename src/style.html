@@ -1,5 +1,5 @@
 <style>
-  text { font: 12px "DejaVu Sans Mono", Menlo, Consolas, monospace; fill: #20262e; white-space: pre }
+  text { font: 12px "DejaVu Sans Mono", Menlo, Consolas, monospace; fill: #20262e }
   .paper { fill: #f7f4ec }
   .title { font-size: 18px; font-weight: bold }
   .name { font-weight: bold }

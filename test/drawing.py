@@ -198,6 +198,21 @@ def check_labels(boxes, listing):
             assert notes == [kinds[name.removeprefix("switch ")]]
 
 
+# The table of cables has the list's cells, each under its heading and clear of its neighbor.
+def check_table(sheet, listing):
+    rows = collections.defaultdict(list)
+    for cell in sheet.findall("{*}g")[0].findall("{*}text[@text-anchor]"):
+        x, width = int(cell.get("x")), 7.2 * len(cell.text)
+        left = x - width if cell.get("text-anchor") == "end" else x
+        rows[int(cell.get("y"))].append((cell.text, x, left, left + width))
+    drawn = [rows[y] for y in sorted(rows)]
+    listed = [line for line in listing.split("\n\n")[0].splitlines()[1:] if "too many" not in line]
+    assert [[text for text, *_ in row] for row in drawn] == [re.split(r"  +", line.strip()) for line in listed]
+    for row in drawn:
+        assert [x for _, x, *_ in row] == [x for _, x, *_ in drawn[0]]
+        assert all(right + 7 < left for (*_, right), (*_, left, _) in zip(row, row[1:]))
+
+
 def check(plan):
     ran = subprocess.run([os.environ["PROGRAM"], "-", "--svg", "boat.svg"],
                          input=plan, capture_output=True, text=True)
@@ -206,6 +221,7 @@ def check(plan):
     boxes = {of_class(box, "title")[0].text: box for box in of_class(sheet, "box")}
     assert {title: drawn_joints(box) for title, box in boxes.items()} == listed_joints(ran.stdout), plan
     check_labels(boxes, ran.stdout)
+    check_table(sheet, ran.stdout)
     try_switches(plan, Circuit(boxes))
 
 
