@@ -100,7 +100,11 @@ pub data LooksProtective { role: Role }
 // A role that wasn't chosen has its usual color.
 pub fn Colors.new(take chosen: Map<Role, Insulation>) -> Colors {
   // It refuses only colors that clash, and keeps those that it accepts.
-  claim fails == Role.all.any(role => is_mistakable(old chosen, role))
+  claim fails == any role: Role {
+    role != :protective
+      and chosen_or_usual(old chosen, role).looks_like(chosen_or_usual(old chosen, :protective))
+  }
+
   claim if succeeds {
     every role: Role {
       if (old chosen).get(role) is some(color) { result.of_role(role) == color }
