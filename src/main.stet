@@ -57,6 +57,11 @@ fn save_drawing(wiring: Wiring, file: cli.File, plan: cli.FileOrDash) {
 }
 
 fn run(options: Options) {
+  // What's listed and drawn is the one wiring that was inspected, with nothing changed since.
+  claim design.design.calls.size <= 1
+  claim before report.report(shown) { design(_) returned shown }
+  claim before sheet.draw(shown) { design(_) returned shown }
+
   // It only succeeds if no cable lacks a core.
   claim if succeeds {
     any design(_) returned wiring {
@@ -81,7 +86,9 @@ fn run(options: Options) {
 }
 
 fn main() -> u8 {
+  // It only exits with 0 after a run that succeeded, or if the command line asked for --help.
   claim if result == 0 { run never failed }
+  claim if result == 0 { run returned _ or cli.read failed }
 
   options = cli.read<Options>("houseboat") catch e { return cli.report(e) }
   run(options) catch problem {
