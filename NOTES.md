@@ -13,6 +13,12 @@
   may matter near a compass or through a steel bulkhead.
 - **May the two links between a pair of switches take different cables?** They never do. So on a
   ring, a cable may be flagged although parting the pair would fit.
+- **May two switches be wired in another way than with a pair of links?** They never are. Where the
+  feed and the switched conductor reach both switches anyway, one link between their common
+  terminals would do ("California" wiring). So a cable may be flagged for a core that this saves.
+- **May a name contain `#`?** It begins a comment even inside a word. So in
+  `cable B from hall to door#1 cores 1+E`, the box is `door` and the cores are lost. The cable is
+  then "to be chosen", and isn't flagged. Refusing such a word would also refuse `2+E#note`.
 
 ## Rules that must always hold
 1. Flipping any switch of a lamp changes that lamp and no other, however the other switches stand.
@@ -21,8 +27,9 @@
 4. Every cable with too few conductors is flagged, and no other cable is.
 5. Conductors run only in the cables that I listed, and each is connected at both ends.
 6. The drawing shows the same connections as the list, and sorting its wires changes none of them.
-7. Unless the list says that there are too many wirings to try, no other wiring lacks fewer
-   conductors, or lacks as few and takes less wire.
+7. Unless the list says that there are too many wirings to try, no other order of the switches or
+   choice of cables lacks fewer conductors, or lacks as few and takes less wire. That's with a pair
+   of links from each switch to the next, which run together.
 
 ## Other rules
 - Routing looks first for the fewest missing conductors, and then for the least wire. Both are
@@ -47,4 +54,6 @@
 - The plan `-` is read from standard input. `--svg` replaces its file, unless that's the plan,
   even as `- < FILE`, or the file that the list is redirected to. A plan that comes through a pipe
   can't be traced to its file.
+- The list has no direction marks, so a terminal may reorder a line that has a name in Hebrew or
+  Arabic. The drawing keeps its order.
 - The same plan always gives the same list and drawing.

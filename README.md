@@ -21,8 +21,12 @@ That example has one cable that's too small, so the list begins:
 Then come each lamp's switches in order from the feed, and each box's connections. There `X1` is a
 connector, `direct` is a wire that goes straight to a terminal, and `C2:3` is core 3 of cable C2.
 
-It chooses the wiring that lacks the fewest conductors, and of those the one with the least wire. If
-a boat has too many wirings to try them all, a line below the table of cables says so. The wiring
+A lamp's switches form a chain, with a pair of links that run together from each to the next. No
+other circuit is tried, though one can sometimes save a core. Among the orders of the switches and
+the ways along the cables, the command chooses the wiring that lacks the fewest conductors, and of
+those the one with the least wire.
+
+If a boat has too many wirings to try them all, a line below the table of cables says so. The wiring
 still works, but another might take less, or fit a cable that was flagged. That's rare on a boat of
 30 boxes with no rings in its routes. It's likely with several rings, with a ring and tight cables
 or long chains of switches, or with well over a hundred boxes.
@@ -67,8 +71,8 @@ the plan's own lamps and switches, a wire on each of their terminals, just the c
 circuit calls for, and no loose end. That every plan gets a wiring that passes is only tested.
 
 **Proved,** for any number of lamps and switches:
-- Only a wiring that passed is listed or drawn. In any such wiring, following its joints, cores and
-  switch contacts:
+- The list and the drawing are made from one wiring, just as it passed. In any such wiring,
+  following its joints, cores and switch contacts:
   - Flipping a switch changes each fitting of its lamp and no other, however the other switches
     stand. A lamp is off while none of its switches is flipped.
   - No position of the switches joins the feed to the return or to a protective conductor.
@@ -98,5 +102,5 @@ the contacts in `has_contact` (src/circuit.stet).
 - *Sorting the wires.* It doesn't try everything, but finds the fewest crossings for each small box
   in the tests.
 
-A boat of 30 boxes takes about 0.1 s, or 0.2 s with rings and tight cables. One of 300 boxes with
-cables that are too small takes half a minute.
+A boat of 30 boxes takes about 0.1 s, or 0.2 s with rings and tight cables. Long chains of switches
+and cables that are too small make that 1.5 s, and up to half a minute for 120 to 300 boxes.
