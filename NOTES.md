@@ -1,21 +1,6 @@
 # Notes
 
 ## Open questions about the spec
-- **May one switch work two lamps?** The spec says that a switch changes its lamp "and no other's",
-  so a plan that gives a switch to two lamps is refused. For lights that go on and off together, one
-  lamp may have a fitting in each of several boxes.
-- **Does every boat have a protective conductor?** One is assumed. A supply can be declared
-  `unearthed`, as a 12 V battery is, and then none is run. A cable's protective core still isn't
-  used for anything else.
-- **Must a lamp's current go out and come back in the same cable?** The spec doesn't ask for it. It
-  always does unless the cable routes form a ring, or two cables join the same boxes. There the
-  feed, the return, the switched conductor and each pair of links take their own best ways, which
-  may matter near a compass or through a steel bulkhead.
-- **May the two links between a pair of switches take different cables?** They never do. So on a
-  ring, a cable may be flagged although parting the pair would fit.
-- **May two switches be wired in another way than with a pair of links?** They never are. Where the
-  feed and the switched conductor reach both switches anyway, one link between their common
-  terminals would do ("California" wiring). So a cable may be flagged for a core that this saves.
 - **May a name contain `#`?** It begins a comment even inside a word. So in
   `cable B from hall to door#1 cores 1+E`, the box is `door` and the cores are lost. The cable is
   then "to be chosen", and isn't flagged. Refusing such a word would also refuse `2+E#note`.
@@ -35,6 +20,15 @@
 - Routing looks first for the fewest missing conductors, and then for the least wire. Both are
   totals for the boat, and count protective conductors too. A cable with no length counts as 1 m. A
   length is from 0.01 to 10,000 m, with at most two decimals.
+- A switch works one lamp, which may have several fittings. A plan that gives a switch to two lamps
+  is refused.
+- A supply is earthed unless it says `unearthed`. Then no protective conductor is run, and a cable's
+  protective core still isn't used for anything else.
+- Switches are chained by pairs of links, and a pair stays in one cable. It's never parted, and
+  "California" wiring is never used, even where that would save a core or clear a flag.
+- On a ring, or where two cables join the same boxes, a lamp's current may go out by one cable and
+  come back by another. The feed, the return, the switched conductor and each pair of links take
+  their own best ways.
 - A lamp's switches are chained in the order that routes best, or as listed if none is better.
 - Lamps share one feed and one return in a cable. Switches break the feed, and never the return.
 - On an earthed supply, each cable that's used has a protective conductor, and so does each lamp and

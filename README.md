@@ -26,6 +26,11 @@ other circuit is tried, though one can sometimes save a core. Among the orders o
 the ways along the cables, the command chooses the wiring that lacks the fewest conductors, and of
 those the one with the least wire.
 
+**Take care on a steel hull or near a compass.** On a ring, or where two cables join the same boxes,
+a lamp's current may go out by one cable and come back by another. The magnetic fields of the two
+then don't cancel, which can turn a compass or, with AC, heat the steel between them. The list
+doesn't point this out. A plan with no ring and no doubled cable avoids it.
+
 If a boat has too many wirings to try them all, a line below the table of cables says so. The wiring
 still works, but another might take less, or fit a cable that was flagged. That's rare on a boat of
 30 boxes with no rings in its routes. It's likely with several rings, with a ring and tight cables
