@@ -138,6 +138,60 @@ test "a plan that can't be read exits with 2" with scenarios {
   })
 }
 
+const berth = """
+  box hall berth
+  supply in hall
+  cable B from hall to berth cores 1+E
+  switch s in berth
+  lamp l in hall by s
+  """
+
+test "a # in a word is refused, and doesn't hide a cable that's too small" with scenarios {
+  message = "a name can't contain '#', and a comment needs a space before it"
+  with_tool(() => {
+    write_file("boat.plan", berth.replace("berth", "berth#1"))
+    expect run_command("boat.plan --svg boat.svg") == refusal("line 1: {message}")
+    expect read_file("boat.svg") is none
+    expect run_command("-", input: berth.replace("1+E", "2+E#note")) == refusal("line 3: {message}")
+  })
+}
+
+test "a # begins a comment after white space, and is free inside one" with scenarios {
+  plan = """
+    #refit no#2
+    box hall berth #1
+      # berth#1 is forward
+    supply in hall\t#shore
+    cable B from hall to berth cores 1+E # drum#4
+    switch s in berth
+    lamp l in hall by s
+    """
+  expected = """
+    Cables
+      cable  from  to     conductors  needs  has  verdict
+      B      hall  berth           3  2+E    1+E  TOO FEW: lacks 1 core
+
+    Lamps
+      l  feed > s (one-way) > lamp in hall
+
+    Box hall
+      direct  feed        brown         B:1, supply:L
+      direct  return      blue          supply:N, lamp l:N
+      direct  l switched  orange        B:2 (MISSING), lamp l:L
+      X1      protective  green/yellow  B:E, supply:E, lamp l:E
+
+    Box berth
+      direct  feed        brown         B:1, switch s:C
+      direct  l switched  orange        B:2 (MISSING), switch s:L1
+      direct  protective  green/yellow  B:E, switch s:E
+
+    """
+  with_tool(() => {
+    ran = run_command("-", input: plan)
+    expect ran.exit_code == 1 and ran.stdout == expected
+  })
+}
+
 test "saves a drawing, even if a cable is flagged" with scenarios {
   with_tool(() => {
     expect run_command("hall --svg hall.svg") == run_command("hall")
