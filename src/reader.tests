@@ -155,3 +155,29 @@ test "however its lines end, a plan is read as it looks or is refused" (seed: u3
     }
   }
 }
+
+// Some of what Unicode counts as white space, which also parts the words of a line.
+const spaces: List<Text> = [" ", "\t", "\u{a0}", "\u{2003}", "\u{3000}"]
+
+const hash_form = "a name can't contain '#', and a comment needs a space before it"
+
+test "wherever a # is put, it drops only whole words or is refused" (seed: u32) {
+  written = boats.written(boats.random_boat(seed, max_lamps: 2, max_switches: 2))
+  var rng = random.new(seed)
+  space = spaces[rng.below(spaces.size)]
+  mark = ["#", "##", "#1", "# no#2"][rng.below(4)]
+  plan = written.replace("box1", "kajutå").replace(" ", space)
+  var above = "", number = 1
+  for c in plan.chars {
+    marked = "{above}{mark}{plan[above.size..]}"
+    if above.is_empty() or above.ends_with("\n") or above.ends_with(space) {
+      (_, some(below)) = plan[above.size..].cut('\n') else panic("each line has an end")
+      expect split_lines(marked) == split_lines("{above}\n{below}")
+    } else {
+      expect read(marked) fails Mistake { line: number, message: hash_form }
+    }
+
+    above.push_char(c)
+    if c == '\n' { number += 1 }
+  }
+}
