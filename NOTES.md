@@ -1,9 +1,7 @@
 # Notes
 
 ## Open questions about the spec
-- **May a name contain `#`?** It begins a comment even inside a word. So in
-  `cable B from hall to door#1 cores 1+E`, the box is `door` and the cores are lost. The cable is
-  then "to be chosen", and isn't flagged. Refusing such a word would also refuse `2+E#note`.
+None.
 
 ## Rules that must always hold
 1. Flipping any switch of a lamp changes that lamp and no other, however the other switches stand.
@@ -15,6 +13,7 @@
 7. Unless the list says that there are too many wirings to try, no other order of the switches or
    choice of cables lacks fewer conductors, or lacks as few and takes less wire. That's with a pair
    of links from each switch to the next, which run together.
+8. No part of a word in my plan is silently dropped as a comment.
 
 ## Other rules
 - Routing looks first for the fewest missing conductors, and then for the least wire. Both are

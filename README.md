@@ -52,7 +52,10 @@ reader went away).
     switch bedside in bed
     lamp cabin in ceiling by entry bedside
 
-Lines may come in any order, a name is one word, and `#` begins a comment.
+Lines may come in any order, and a name is one word. A line's first `#` begins a comment if it's at
+the start of the line or after white space, so `berth #1` is the name `berth` and then a comment.
+Straight after anything else, as in `berth#1` or `2+E#note`, it's a mistake, and the plan is
+refused. Inside a comment, `#` is free.
 
 | Line | Meaning |
 |-|-|

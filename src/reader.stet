@@ -27,6 +27,13 @@ fn is_stray_break(c: Char) -> Bool {
   c is '\r' | '\u{b}' | '\u{c}' | '\u{85}' | '\u{2028}' | '\u{2029}'
 }
 
+// A comment begins with a word, and never inside one.
+fn words_before_comment(line: Str) -> List<Str> {
+  var words = unicode.words(line)
+  if words.find_where(word => word.starts_with("#")) is some(comment) { words.truncate(comment) }
+  words
+}
+
 fn split_lines(text: Str) -> List<Line> {
   var lines = List<Line>()
   for index, line in text.trim_prefix("\u{feff}").lines() {
@@ -35,8 +42,13 @@ fn split_lines(text: Str) -> List<Line> {
       fail Mistake { line: number, message: "the line has a line break that isn't LF or CR LF" }
     }
 
-    words = unicode.words(line.cut('#').0)
+    words = words_before_comment(line)
     first = words.first() else continue
+    if words.any(word => word.has('#')) {
+      message = "a name can't contain '#', and a comment needs a space before it"
+      fail Mistake { line: number, message }
+    }
+
     if words.any(word => word.char_list().any(c => c.is_unsafe_to_print())) {
       fail Mistake { line: number, message: "the line has a control character" }
     }
