@@ -276,6 +276,57 @@ test "the drawing never replaces the plan" with scenarios {
   })
 }
 
+const aft = "box stern\nsupply in stern unearthed\nswitch s in stern\nlamp deck in stern by s\n"
+const fore = "box bow\nsupply in bow unearthed\nswitch s in bow\nlamp anchor in bow by s\n"
+
+test "the drawing replaces neither another plan nor one that was piped in" with scenarios {
+  (plan, input) = each(("aft.plan", ""), ("-", fore))
+  expected = """
+    Cables
+      cable  from  to  conductors  needs  has  verdict
+
+    Lamps
+      anchor  feed > s (one-way) > lamp in bow
+
+    Box bow
+      direct  feed             brown   supply:L, switch s:C
+      direct  anchor switched  orange  switch s:L1, lamp anchor:L
+      direct  return           blue    supply:N, lamp anchor:N
+
+    """
+  with_tool(() => {
+    write_file("aft.plan", aft)
+    write_file("fore.plan", fore)
+    expect run_command("{plan} --svg fore.plan", input: input)
+      == refusal("the drawing would overwrite a file that isn't named .svg: 'fore.plan'")
+    expect read_file("fore.plan") == fore
+    expect run_command("fore.plan") == CommandResult { stdout: expected }
+  })
+}
+
+test "the drawing replaces an old .SVG, or an empty file of any name" with scenarios {
+  (name, contents) = each(("OLD.SVG", "<svg/>\n"), ("picture", ""))
+  expected = """
+    Cables
+      cable  from  to  conductors  needs  has  verdict
+
+    Lamps
+      deck  feed > s (one-way) > lamp in stern
+
+    Box stern
+      direct  feed           brown   supply:L, switch s:C
+      direct  deck switched  orange  switch s:L1, lamp deck:L
+      direct  return         blue    supply:N, lamp deck:N
+
+    """
+  with_tool(() => {
+    write_file("aft.plan", aft)
+    write_file(name, contents)
+    expect run_command("aft.plan --svg {name}") == CommandResult { stdout: expected }
+    expect read_file(name)?.contains(">stern<") == true
+  })
+}
+
 test "a drawing that can't be saved exits with 3" with scenarios {
   with_tool(() => {
     ran = run_command("hall --svg nowhere/hall.svg")
