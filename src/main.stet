@@ -25,6 +25,24 @@ table Exit    | code: u8 {
 
 data Problem { exit: Exit, message: Text }
 
+// The only file that's written is the one given to --svg. Unless it's named .svg, it has just been
+// found to be missing, empty or not a regular file.
+claim never uses files except [files.read, io.save_or_print]
+
+claim before io.save_or_print(out, _) {
+  any cli.read<Options>(_, _, _, _, _) returned options {
+    options.svg is some(file)
+      and out == file.path()
+      and (file.text().lower_ascii().ends_with(".svg") or had_nothing_to_lose(file.path()))
+  }
+}
+
+spec fn had_nothing_to_lose(path: Path) -> Bool {
+  last io.stat(seen) returned found
+    and seen == path
+    and if found is some(stat) { stat.kind != :file or stat.size == 0 }
+}
+
 fn read_plan(bytes: [u8]) -> Plan {
   text = bytes.utf8() else fail Problem { exit: :bad_input, message: "the plan isn't UTF-8 text" }
   reader.read(text) catch mistake {
@@ -89,6 +107,9 @@ fn main() -> u8 {
   // It only exits with 0 after a run that succeeded, or if the command line asked for --help.
   claim if result == 0 { run never failed }
   claim if result == 0 { run returned _ or cli.read failed }
+
+  // A run that's refused changes no file.
+  claim if result == 2 { io.save_or_print never called }
 
   options = cli.read<Options>("houseboat") catch e { return cli.report(e) }
   run(options) catch problem {

@@ -327,6 +327,31 @@ test "the drawing replaces an old .SVG, or an empty file of any name" with scena
   })
 }
 
+test "a file is replaced just if it's empty or named .svg, whatever it holds" with scenarios {
+  (name, is_svg) = each(
+    ("a.svg", true),
+    ("a.plan.sVg", true),
+    (".svg", true),
+    ("svg", false),
+    ("asvg", false),
+    ("a.svgz", false),
+    ("a.svg.plan", false),
+    ("a.svg/plan", false),
+    ("a.ſvg", false),
+  )
+  contents = each("", "\n", "<svg/>", fore)
+  scenarios.run(main, autostart: false, files: [(name, contents)], () => {
+    ran = run_command("- --svg {name}", input: aft)
+    if is_svg or contents.is_empty() {
+      expect ran == run_command("- --svg new", input: aft) and ran.exit_code == 0
+      expect read_file(name) == read_file("new")
+    } else {
+      expect ran == refusal("the drawing would overwrite a file that isn't named .svg: '{name}'")
+      expect read_file(name) == contents
+    }
+  })
+}
+
 test "a drawing that can't be saved exits with 3" with scenarios {
   with_tool(() => {
     ran = run_command("hall --svg nowhere/hall.svg")
