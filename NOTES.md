@@ -14,6 +14,8 @@ None.
    choice of cables lacks fewer conductors, or lacks as few and takes less wire. That's with a pair
    of links from each switch to the next, which run together.
 8. No part of a word in my plan is silently dropped as a comment.
+9. The drawing never replaces the contents of a file that I didn't name as an `.svg`, and a refused
+   run changes no file.
 
 ## Other rules
 - Routing looks first for the fewest missing conductors, and then for the least wire. Both are
@@ -44,9 +46,9 @@ None.
   be named after its box. A lamp can't be in a box named `by`.
 - A line ends with LF or CR LF. Any other line break, such as a lone CR, is refused if it has text
   on both sides, even in a comment.
-- The plan `-` is read from standard input. `--svg` replaces its file, unless that's the plan,
-  even as `- < FILE`, or the file that the list is redirected to. A plan that comes through a pipe
-  can't be traced to its file.
+- The plan `-` is read from standard input.
+- `--svg` follows links, and goes by the name that's given. So `/dev/stderr` is refused if it's
+  redirected to a file that isn't empty.
 - The list has no direction marks, so a terminal may reorder a line that has a name in Hebrew or
   Arabic. The drawing keeps its order.
 - The same plan always gives the same list and drawing.

@@ -36,6 +36,13 @@ still works, but another might take less, or fit a cable that was flagged. That'
 30 boxes with no rings in its routes. It's likely with several rings, with a ring and tight cables
 or long chains of switches, or with well over a hundred boxes.
 
+If FILE is a regular file that isn't empty, `--svg FILE` replaces it only if the name as you give it
+ends in `.svg`, in capitals or not. Otherwise the command exits with 2, prints no list and leaves the
+file as it was. A new or empty file of any name, a pipe and a device can be written. Whatever its
+name, the drawing never replaces the file that the plan is read from, even as `- < FILE`, or the one
+that the list is redirected to. But a piped plan that's itself named `.svg` isn't protected, as in
+`cat boat.svg | houseboat - --svg boat.svg`, and nor is another plan that you reach by such a name.
+
 It exits with 1 if a cable has too few conductors (the list and drawing are still made), with 2 for
 a mistake in the plan or the command, and with 3 if it couldn't write its output (or 141 if a pipe's
 reader went away).
@@ -90,10 +97,13 @@ circuit calls for, and no loose end. That every plan gets a wiring that passes i
   cable lacks. If there's one, the command doesn't exit with 0.
 - No other wire is given the protective conductor's color, and no other choice among the known
   colors is refused.
+- The only file that's saved is the one given to `--svg`. Unless its name ends in `.svg`, it was
+  first found to be missing, empty or not a regular file. A run that exits with 2 saves nothing.
 
-The proofs are about the wiring in memory, once the plan has been read and before it's turned into
-text or a picture. They suppose that a flagged cable gets its missing cores, and that switches have
-the contacts in `has_contact` (src/circuit.stet).
+The proofs about the wiring take it as it is in memory, once the plan has been read and before it's
+turned into text or a picture. They suppose that a flagged cable gets its missing cores, and that
+switches have the contacts in `has_contact` (src/circuit.stet). The one about files doesn't cover
+another program that fills the file between that look and the save.
 
 **Only tested:**
 - *Reading the plan, putting each device and cable in its boxes, and the printed list.* A simulated
@@ -102,6 +112,8 @@ the contacts in `has_contact` (src/circuit.stet).
 - *The drawing.* A script follows each wire by its coordinates and compares it with the list. It
   then builds the circuit from the drawn wires and contacts, sees that the lamps are off as drawn,
   and tries the switches. It needs python3.
+- *Which file the drawing goes to.* That it's saved whenever it may be, and that it spares the plan
+  and the list under a name that ends in `.svg`, is tried with links, pipes and redirections.
 - *That the wiring is the best.* It's compared with models that try everything. With no rings, those
   cover seven lamps of three switches, or two of seven. With rings, they cover four lamps of two
   switches, two of three, or one of five. Boats of up to 30 boxes and no rings are also given just

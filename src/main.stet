@@ -56,16 +56,27 @@ fn would_overwrite(drawing: Path, other: Path) -> Bool {
   io.stat(drawing)?.kind == :file and io.is_same_file(drawing, other)
 }
 
+fn has_contents(path: Path) -> Bool {
+  io.stat(path) is some(stat) and stat.kind == :file and stat.size != 0
+}
+
+fn refuse_to_overwrite(what: Str, file: cli.File) -> Problem {
+  Problem { exit: :bad_input, message: "the drawing would overwrite {what}: '{file.text()}'" }
+}
+
 fn save_drawing(wiring: Wiring, file: cli.File, plan: cli.FileOrDash) {
   proved require is_faithful(wiring)
 
   {
     if would_overwrite(file.path(), plan.path() else "/dev/stdin") {
-      fail Problem { exit: :bad_input, message: "the drawing would overwrite the plan" }
+      fail refuse_to_overwrite("the plan", file)
     }
 
-    if would_overwrite(file.path(), "/dev/stdout") {
-      fail Problem { exit: :bad_input, message: "the drawing would overwrite the list" }
+    if would_overwrite(file.path(), "/dev/stdout") { fail refuse_to_overwrite("the list", file) }
+
+    // We can't tell which other files are plans, so the name decides.
+    if has_contents(file.path()) and not file.text().lower_ascii().ends_with(".svg") {
+      fail refuse_to_overwrite("a file that isn't named .svg", file)
     }
 
     io.save_or_print(file.path(), add => add(sheet.draw(wiring)))

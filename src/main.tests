@@ -270,9 +270,12 @@ test "a name can't add markup to the drawing" with scenarios {
 }
 
 test "the drawing never replaces the plan" with scenarios {
+  name = each("hall", "hall.svg")
   with_tool(() => {
-    expect run_command("hall --svg ./hall") == refusal("the drawing would overwrite the plan")
-    expect read_file("hall") == hall
+    write_file(name, hall)
+    expect run_command("{name} --svg ./{name}")
+      == refusal("the drawing would overwrite the plan: './{name}'")
+    expect read_file(name) == hall
   })
 }
 

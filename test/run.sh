@@ -43,29 +43,37 @@ expect_text err 'would overwrite the plan'
 cmp plan kept
 expect_exit 2 "$PROGRAM" - --svg plan <> plan
 cmp plan kept
-expect_exit 0 "$PROGRAM" - --svg kept < plan
-expect_text kept '<svg'
+expect_exit 2 sh -c 'cat plan | "$PROGRAM" - --svg plan'
+expect_text err "isn't named .svg: 'plan'"
+cmp plan kept
+cp plan kept.svg
+expect_exit 0 "$PROGRAM" - --svg kept.svg < plan
+expect_text kept.svg '<svg'
 
 # Nor does it replace the file that the list is going to.
 expect_exit 2 "$PROGRAM" plan --svg out
 expect_text err 'would overwrite the list'
 
-# That goes for each way of opening either file, and each name that it has. Any other file is replaced.
+# That goes for each way of opening either file, and each name that it has, even one that ends in .svg.
+# Any other .svg is replaced.
 cp plan kept-plan
 ln -s list list-link
 ln plan plan-twin
 touch list
 ln list list-twin
+ln -s plan plan.svg
+ln list list.svg
 for input in 'plan' 'link' '- < plan' '- <> plan' '- <&3' '/dev/stdin < plan' '/dev/fd/3'; do
   for output in '> list' '>> list' '1<> list'; do
-    for svg in plan ./plan link plan-twin /dev/fd/3 list ./list list-link list-twin /dev/stdout other; do
+    for svg in plan ./plan link plan-twin plan.svg /dev/fd/3 \
+      list ./list list-link list-twin list.svg /dev/stdout other.svg; do
       (echo '# a title'; cat kept-plan) > plan
       : > list
-      echo 'an old drawing' > other
+      echo 'an old drawing' > other.svg
       command="exec 3< plan; read -r title <&3; \"\$PROGRAM\" $input --svg $svg $output"
-      if [ $svg = other ]; then
+      if [ $svg = other.svg ]; then
         expect_exit 0 sh -c "$command"
-        expect_text other '</svg>'
+        expect_text other.svg '</svg>'
         expect_text list 'Box door'
       else
         expect_exit 2 sh -c "$command"
@@ -77,11 +85,27 @@ for input in 'plan' 'link' '- < plan' '- <> plan' '- <&3' '/dev/stdin < plan' '/
   done
 done
 
+# Only the name as it's given counts, wherever a link leads.
+echo 'an old drawing' > other.svg
+ln -s other.svg shortcut
+expect_exit 2 "$PROGRAM" plan --svg shortcut
+expect_text err "isn't named .svg: 'shortcut'"
+expect_text other.svg 'an old drawing'
+cmp out /dev/null
+ln -s kept shortcut.svg
+expect_exit 0 "$PROGRAM" plan --svg shortcut.svg
+expect_text kept '</svg>'
+
 # A device or a pipe holds nothing that could be lost.
 expect_exit 0 sh -c '"$PROGRAM" plan --svg /dev/null > /dev/null'
 "$PROGRAM" plan --svg /dev/stdout | cat > both
 expect_text both '</svg>'
 expect_text both 'Box door'
+mkfifo pipe
+timeout 20 cat pipe > piped &
+expect_exit 0 "$PROGRAM" plan --svg pipe
+wait $!
+expect_text piped '</svg>'
 
 expect_exit 2 "$PROGRAM" missing
 expect_text err 'no such file or folder'
