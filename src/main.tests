@@ -375,8 +375,9 @@ test "a damaged plan is worked out or refused" (position: u16, new_byte: u8?) wi
 }
 
 test "a reader that goes away ends the tool with 141" with scenarios {
+  arguments = each("hall", "--help")
   with_tool(() => {
-    process = start_command("hall")
+    process = start_command(arguments)
     process.close_output()
     expect process.wait_for_exit(1m) == 141
   })

@@ -112,4 +112,11 @@ expect_text err 'no such file or folder'
 
 expect_exit 0 "$PROGRAM" --help
 expect_text out usage
-expect_exit 3 sh -c '"$PROGRAM" --help > /dev/full'
+
+# Whatever it prints, it exits with 3 if that can't be written, and says so.
+for arguments in '--help' '-h' 'plan --help' 'plan' 'short' 'plan --svg /dev/stdout'; do
+  for output in '> /dev/full' '>&-' '1< /dev/null'; do
+    expect_exit 3 sh -c "\"\$PROGRAM\" $arguments $output"
+    expect_text err 'houseboat: '
+  done
+done
