@@ -114,6 +114,15 @@ fn run(options: Options) {
   }
 }
 
+// The library would print it too, but exits with 101 if it can't.
+fn print_help(lines: [LogLine]) -> u8 {
+  io.with_stdout(print => for line in lines { print("{line.unquoted()}\n") }) catch e {
+    return io.report(Exit.lost_output.code, "houseboat: the help is incomplete: {e}")
+  }
+
+  0
+}
+
 fn main() -> u8 {
   // It only exits with 0 after a run that succeeded, or if the command line asked for --help.
   claim if result == 0 { run never failed }
@@ -122,7 +131,10 @@ fn main() -> u8 {
   // A run that's refused changes no file.
   claim if result == 2 { io.save_or_print never called }
 
-  options = cli.read<Options>("houseboat") catch e { return cli.report(e) }
+  options = cli.read<Options>("houseboat", prints_help: false) catch e {
+    return if e.reason is :help { print_help(e.help) } else { cli.report(e) }
+  }
+
   run(options) catch problem {
     return io.report(problem.exit.code, "houseboat: {system.unquoted_line(problem.message)}")
   }

@@ -374,6 +374,21 @@ test "a damaged plan is worked out or refused" (position: u16, new_byte: u8?) wi
   })
 }
 
+test "prints its help, and refuses an unknown option" with scenarios {
+  expected = """
+    usage: houseboat [options] PLAN
+    Works out the wiring of a houseboat's lamps and switches.
+      PLAN        the boxes, cables, switches and lamps, or - for standard input
+      --svg FILE  also save a drawing of the opened boxes
+      -h, --help
+
+    """
+  with_tool(() => {
+    expect run_command("--help") == CommandResult { stdout: expected }
+    expect run_command("hall --png") == refusal("unknown option --png (see --help)")
+  })
+}
+
 test "a reader that goes away ends the tool with 141" with scenarios {
   arguments = each("hall", "--help")
   with_tool(() => {
