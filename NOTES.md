@@ -16,11 +16,26 @@ None.
 8. No part of a word in my plan is silently dropped as a comment.
 9. The drawing never replaces the contents of a file that I didn't name as an `.svg`, and a refused
    run changes no file.
+10. However the switches stand, no lit fitting loses more than the list says, and exactly those over
+    the limit are flagged.
+11. A chosen size is never too thin for the fuse, and never leaves a fitting dim that other choices
+    would cure.
+12. Unless the list says that there are too many sizes to try, no other such choice takes less
+    copper. Even then, no single chosen cable could be a size smaller.
 
 ## Other rules
 - Routing looks first for the fewest missing conductors, and then for the least wire. Both are
-  totals for the boat, and count protective conductors too. A cable with no length counts as 1 m. A
-  length is from 0.01 to 10,000 m, with at most two decimals.
+  totals for the boat, and count protective conductors too. Without `power`, a cable with no length
+  counts as 1 m. A length is from 0.01 to 10,000 m, with at most two decimals.
+- With `power`, even a cable that isn't used needs a length. Such a cable is never flagged as too
+  thin, and doesn't count among the cables to size.
+- A size goes by its value, so `size 1.50` is 1.5. A size that I give is never changed.
+- Copper counts all the conductors that a cable needs, protective and missing ones too, but not its
+  spare cores.
+- Drops are listed in the order of the `lamp` lines, and of the boxes on each. A fitting that no
+  choice could cure is still flagged, and its current still counts in the other fittings' drops.
+- Standard error has one line for all the flags, and names a dim lamp once, however many of its
+  fittings are dim.
 - A switch works one lamp, which may have several fittings. A plan that gives a switch to two lamps
   is refused.
 - A supply is earthed unless it says `unearthed`. Then no protective conductor is run, and a cable's
