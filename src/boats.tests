@@ -1,7 +1,8 @@
 // Small random boats for tests. Their routes often have rings, and their cables are often tight.
 import random
 import ./colors { Colors }
-import ./plan { Cable, Cores, Lamp, Meters, Plan, Supply, Switch }
+import ./gauge { Amps, Gauge }
+import ./plan { Cable, Cores, Lamp, Meters, Percent, Plan, Power, Supply, Switch, Volts, Watts }
 
 pub fn random_boat(
   seed: u32,
@@ -57,15 +58,37 @@ fn random_cable(edit rng: random.Rng, id: Int, from: Size, to: Size) -> Cable {
   }
 }
 
+// Adds a fuse and watts that are often too much, and sizes for some of the cables.
+pub fn with_power(take plan: Plan, seed: u32, share_sized: F64 = 0.4) -> Plan {
+  var rng = random.new(seed)
+  plan.power = Power {
+    volts: Volts.units([1200, 1200, 1380, 2400][rng.below(4)]),
+    fuse: Amps.units(if rng.chance(0.7) { 100 * rng.between(5, 18) } else { rng.between(1, 5400) }),
+    allowed_drop: Percent.units(if rng.chance(0.5) { 300 } else { rng.between(50, 1000) }),
+  }
+
+  for edit lamp in plan.lamps { lamp.watts = Watts.units(rng.between(100, 6000)) }
+  for edit cable in plan.cables {
+    if rng.chance(share_sized) { cable.gauge = Gauge.all[rng.below(Gauge.all.size)] }
+  }
+
+  plan
+}
+
 // The plan as the electrician would write it, with the usual colors.
 pub fn written(plan: Plan) -> Text {
   boxes = plan.boxes
   earthing = if plan.supply.is_earthed { "" } else { " unearthed" }
   var text = "box {boxes.join(" ")}\nsupply in {boxes[plan.supply.box]}{earthing}\n"
+  if plan.power is some(power) {
+    text.add("power {power.volts} fuse {power.fuse} drop {power.allowed_drop}\n")
+  }
+
   for cable in plan.cables {
     text.add("cable {cable.name} from {boxes[cable.from]} to {boxes[cable.to]}")
     if cable.cores is some(cores) { text.add(" cores {cores.label()}") }
     if cable.length is some(length) { text.add(" length {length}") }
+    if cable.gauge is some(gauge) { text.add(" size {gauge.label()}") }
     text.add("\n")
   }
 
@@ -74,6 +97,7 @@ pub fn written(plan: Plan) -> Text {
     places = lamp.boxes.map(box => boxes[box]).join(" ")
     switches = lamp.switches.map(switch => switch.name).join(" ")
     text.add("lamp {lamp.name} in {places} by {switches}\n")
+    if lamp.watts is some(watts) { text.add("watts {lamp.name} {watts}\n") }
   }
 
   text

@@ -138,6 +138,18 @@ test "a plan that can't be read exits with 2" with scenarios {
   })
 }
 
+test "power needs each cable's length, and watts need power" with scenarios {
+  lamp = "switch s in panel\nlamp l in bow by s\nwatts l 10\n"
+  unmeasured = "power 12 fuse 10\ncable A from panel to bow size 1.5\n"
+  unpowered = "cable A from panel to bow length 3\n"
+  with_tool(() => {
+    expect run_command("-", input: "box panel bow\nsupply in panel\n{unmeasured}{lamp}")
+      == refusal("line 4: with power, the cable 'A' needs a length")
+    expect run_command("-", input: "box panel bow\nsupply in panel\n{unpowered}{lamp}")
+      == refusal("line 6: watts need a power line")
+  })
+}
+
 const berth = """
   box hall berth
   supply in hall

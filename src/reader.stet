@@ -1,7 +1,11 @@
 // Reads a plan from its text. README.md describes the format.
 import unicode
 import ./colors { Color, Colors, Insulation, Role }
-import ./plan { BoxId, Cable, Cores, Lamp, Length, Meters, Plan, Supply, Switch, network }
+import ./gauge { Amps, Gauge }
+import ./plan {
+  AllowedDrop, BoxId, Cable, Cores, Fuse, Lamp, Length, Meters, Percent, Plan, Power, Supply,
+  Switch, Voltage, Volts, Wattage, Watts, network,
+}
 
 // `line` is none if the mistake is something that the whole plan lacks.
 pub data Mistake { line: Int?, message: Text }
@@ -10,9 +14,11 @@ table Keyword | form: Str {
   box         | "box NAME..."
   supply      | "supply in BOX [unearthed]"
   color       | "color ROLE COLOR"
-  cable       | "cable NAME from BOX to BOX [cores N+E] [length METERS]"
+  cable       | "cable NAME from BOX to BOX [cores N+E] [length METERS] [size MM2]"
   switch      | "switch NAME in BOX"
   lamp        | "lamp NAME in BOX... by SWITCH..."
+  power       | "power VOLTS fuse AMPS [drop PERCENT]"
+  watts       | "watts LAMP WATTS"
 }
 
 // A line of the plan, with the words that follow its keyword.
@@ -82,7 +88,8 @@ fn Names.find(self, name: Str, line: Line) -> Size {
 pub fn read(text: Str) -> Plan {
   lines = split_lines(text)
   boxes = read_boxes(lines)
-  cables = read_cables(lines, boxes)
+  power = read_power(lines)
+  cables = read_cables(lines, boxes, power)
   supply = read_supply(lines, boxes)
 
   routes = network(boxes.positions.size, cables)
@@ -94,7 +101,8 @@ pub fn read(text: Str) -> Plan {
     supply,
     colors: read_colors(lines),
     cables,
-    lamps: read_lamps(lines, site),
+    lamps: read_lamps(lines, site, power),
+    power,
   }
 }
 
@@ -118,6 +126,33 @@ fn read_supply(lines: [Line], boxes: Names) -> Supply {
     else => fail line.malformed()
   }
 }
+
+const usual_drop: AllowedDrop = 3
+
+fn read_power(lines: [Line]) -> Power? {
+  powers = lines.filter(line => line.keyword == :power)
+  line = try powers.first()
+  if powers.get(1) is some(second) { fail second.mistake("the plan already has a power line") }
+  [volts_word, "fuse", fuse_word, ..] = line.words else fail line.malformed()
+  volts = parse_voltage(volts_word)
+    else fail line.mistake("a voltage is from 0.01 to 10000 volts, as in 12")
+
+  fuse = parse_fuse(fuse_word) else fail line.mistake("a fuse is from 0.01 to 54 amps, as in 7.5")
+  allowed_drop = match line.words[3..] {
+    [] => usual_drop
+    ["drop", word] =>
+      parse_drop(word) else fail line.mistake("a drop is from 0.01 to 100 percent, as in 3")
+    else => fail line.malformed()
+  }
+
+  Power { volts, fuse, allowed_drop }
+}
+
+fn parse_voltage(word: Str) -> Voltage? { Voltage.of(try Volts.read(word)) }
+
+fn parse_fuse(word: Str) -> Fuse? { Fuse.of(try Amps.read(word)) }
+
+fn parse_drop(word: Str) -> AllowedDrop? { AllowedDrop.of(try Percent.read(word)) }
 
 fn read_colors(lines: [Line]) -> Colors {
   var chosen = Map<Role, Insulation>(), line_of = Map<Role, Int>()
@@ -143,11 +178,16 @@ fn read_colors(lines: [Line]) -> Colors {
   }
 }
 
-fn read_cables(lines: [Line], boxes: Names) -> List<Cable> {
+fn read_cables(lines: [Line], boxes: Names, power: Power?) -> List<Cable> {
   var names = Names { kind: :cable }, cables = List<Cable>()
   for line in lines.filter(line => line.keyword == :cable) {
     cable = read_cable(line, boxes)
     names.declare(cable.name, line)
+    if power is none and cable.gauge is not none { fail line.mistake("a size needs a power line") }
+    if power is not none and cable.length is none {
+      fail line.mistake("with power, the cable '{cable.name}' needs a length")
+    }
+
     cables.push(cable)
   }
 
@@ -170,6 +210,11 @@ fn read_cable(line: Line, boxes: Names) -> Cable {
       ["length", word] if cable.length is none => {
         cable.length = parse_length(word)
           else fail line.mistake("a length is from 0.01 to 10000 meters, as in 2.5")
+      }
+      ["size", word] if cable.gauge is none => {
+        cable.gauge = Gauge.parse(word) else fail line.mistake(
+          "a size is one of {Gauge.all.map(gauge => gauge.label()).join(", ")}"
+        )
       }
       else => fail line.malformed()
     }
@@ -203,7 +248,7 @@ fn read_switch(line: Line, site: Site) -> Switch {
   Switch { name, box: site.find_supplied(box, line) }
 }
 
-fn read_lamps(lines: [Line], site: Site) -> List<Lamp> {
+fn read_lamps(lines: [Line], site: Site, power: Power?) -> List<Lamp> {
   switch_lines = lines.filter(line => line.keyword == :switch)
   var switch_names = Names { kind: :switch }, switches = List<Switch>()
   for line in switch_lines {
@@ -213,7 +258,8 @@ fn read_lamps(lines: [Line], site: Site) -> List<Lamp> {
   }
 
   var lamp_names = Names { kind: :lamp }, lamps = List<Lamp>(), lamp_of = Map<Text, Text>()
-  for line in lines.filter(line => line.keyword == :lamp) {
+  lamp_lines = lines.filter(line => line.keyword == :lamp)
+  for line in lamp_lines {
     lamp = read_lamp(line, site, switch_names, switches)
     lamp_names.declare(lamp.name, line)
     for switch in lamp.switches {
@@ -232,8 +278,27 @@ fn read_lamps(lines: [Line], site: Site) -> List<Lamp> {
   }
 
   if lamps.is_empty() { fail Mistake { line: none, message: "the plan has no lamp" } }
+
+  for line in lines.filter(line => line.keyword == :watts) {
+    if power is none { fail line.mistake("watts need a power line") }
+    read_watts(line, lamp_names, edit lamps)
+  }
+
+  if power is not none and lamps.find_where(lamp => lamp.watts is none) is some(unrated) {
+    fail lamp_lines[unrated].mistake("with power, the lamp '{lamps[unrated].name}' needs watts")
+  }
+
   lamps
 }
+
+fn read_watts(line: Line, lamp_names: Names, edit lamps: [Lamp]) {
+  [name, word] = line.words else fail line.malformed()
+  edit lamp = lamps[lamp_names.find(name, line)]
+  if lamp.watts is not none { fail line.mistake("the lamp '{name}' already has watts") }
+  lamp.watts = parse_wattage(word) else fail line.mistake("watts are from 0.01 to 10000, as in 18")
+}
+
+fn parse_wattage(word: Str) -> Wattage? { Wattage.of(try Watts.read(word)) }
 
 fn read_lamp(line: Line, site: Site, switch_names: Names, switches: [Switch]) -> Lamp {
   [name, "in", ..] = line.words else fail line.malformed()

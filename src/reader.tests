@@ -32,6 +32,9 @@ test "reads each part of a plan" {
 test "any boat reads back as it was written" (seed: u32) {
   plan = boats.random_boat(seed, max_lamps: 4, max_switches: 4)
   expect read(boats.written(plan)) == plan
+
+  powered = boats.with_power(plan, seed)
+  expect read(boats.written(powered)) == powered
 }
 
 test "a name can be used before its line, in a file from any editor" {
@@ -63,7 +66,7 @@ test "a role takes one color, which has to be known" {
   }
 }
 
-const cable_form = "expected: cable NAME from BOX to BOX [cores N+E] [length METERS]"
+const cable_form = "expected: cable NAME from BOX to BOX [cores N+E] [length METERS] [size MM2]"
 const lamp_form = "expected: lamp NAME in BOX... by SWITCH..."
 const cores_form = "write cores as 2+E, or as 2 if none of them is protective"
 const length_form = "a length is from 0.01 to 10000 meters, as in 2.5"
@@ -101,6 +104,79 @@ test "a mistake is reported with its line" {
     ("lamp porch in by entry", lamp_form),
   )
   expect read("{hall}\n{line}") fails Mistake { line: 7, message }
+}
+
+const tunnel = """
+  watts tunnel 24
+  box panel bow
+  supply in panel
+  cable A from panel to bow size 2.5 cores 2+E length 9
+  switch s in panel
+  lamp tunnel in bow by s
+  power 12 fuse 7.5
+  """
+
+test "reads the power, watts and sizes, and allows a drop of 3% unless it's given" {
+  plan = read(tunnel)
+  expect plan.power == Power { volts: 12, fuse: 7.5, allowed_drop: 3 }
+  expect plan.lamps[0].watts == 24 and plan.cables[0].gauge == :mm2_5
+  expect read("{tunnel} drop 3.5").power == Power { volts: 12, fuse: 7.5, allowed_drop: 3.5 }
+  expect read(tunnel.replace("size 2.5 cores 2+E", "cores 2+E size 2.50")) == plan
+}
+
+test "each number may be at either of its limits" {
+  (line, power) = each(
+    ("0.01 fuse 0.01 drop 0.01", Power { volts: 0.01, fuse: 0.01, allowed_drop: 0.01 }),
+    ("10000 fuse 54 drop 100", Power { volts: 10_000, fuse: 54, allowed_drop: 100 }),
+  )
+  watts = each("0.01", "10000.00")
+  plan = read(tunnel.replace("12 fuse 7.5", line).replace("24", watts))
+  expect plan.power == power and plan.lamps[0].watts?.text() == watts
+}
+
+const power_form = "expected: power VOLTS fuse AMPS [drop PERCENT]"
+const volts_form = "a voltage is from 0.01 to 10000 volts, as in 12"
+const fuse_form = "a fuse is from 0.01 to 54 amps, as in 7.5"
+const drop_form = "a drop is from 0.01 to 100 percent, as in 3"
+const watts_form = "watts are from 0.01 to 10000, as in 18"
+const size_form = "a size is one of 0.75, 1, 1.5, 2.5, 4, 6, 10, 16"
+
+test "a mistake in the power, watts or sizes is reported with its line" {
+  (right, wrong, line, message) = each(
+    ("12 fuse 7.5", "12", 7, power_form),
+    ("12 fuse 7.5", "12 drop 3 fuse 7.5", 7, power_form),
+    ("7.5", "7.5 drop", 7, power_form),
+    ("7.5", "7.5 drop 3 drop 3", 7, power_form),
+    ("7.5", "7.5\npower 12 fuse 7.5", 8, "the plan already has a power line"),
+    ("12", "0", 7, volts_form),
+    ("12", "12V", 7, volts_form),
+    ("12", "10000.01", 7, volts_form),
+    ("7.5", "0", 7, fuse_form),
+    ("7.5", "7.501", 7, fuse_form),
+    ("7.5", "54.01", 7, fuse_form),
+    ("7.5", "7.5 drop 0", 7, drop_form),
+    ("7.5", "7.5 drop 3%", 7, drop_form),
+    ("7.5", "7.5 drop 100.01", 7, drop_form),
+    ("24", "", 1, "expected: watts LAMP WATTS"),
+    ("24", "24 24", 1, "expected: watts LAMP WATTS"),
+    ("24", "0", 1, watts_form),
+    ("24", "-24", 1, watts_form),
+    ("24", "10000.01", 1, watts_form),
+    ("24", "24\nwatts tunnel 24", 2, "the lamp 'tunnel' already has watts"),
+    ("watts tunnel", "watts bow", 1, "there's no lamp named 'bow'"),
+    ("watts tunnel 24", "", 6, "with power, the lamp 'tunnel' needs watts"),
+    ("size 2.5", "size 2", 4, size_form),
+    ("size 2.5", "size 25", 4, size_form),
+    ("size 2.5", "size 2.5 size 2.5", 4, cable_form),
+    ("length 9", "", 4, "with power, the cable 'A' needs a length"),
+    ("7.5", "7.5\ncable idle from bow to panel", 8, "with power, the cable 'idle' needs a length"),
+    ("power 12 fuse 7.5", "", 4, "a size needs a power line"),
+  )
+  expect read(tunnel.replace(right, wrong)) fails Mistake { line, message }
+}
+
+test "watts need a power line" {
+  expect read("{hall}\nwatts hall 10") fails Mistake { line: 7, message: "watts need a power line" }
 }
 
 test "a plan needs a supply and a lamp" {
