@@ -52,15 +52,32 @@ fn verdict(cable: Cable, fill: Fill) -> Text {
   if spare == 0 { "ok" } else { "ok, {spare} spare" }
 }
 
-pub const cable_alignments: List<unicode.Align> = [:left, :left, :left, :right, :left, :left, :left]
+pub type RowKind = heading | plain | flagged
+pub data Row { cells: List<Text>, kind: RowKind }
 
-// The headings, and then a row for each cable.
-pub fn cable_table(wiring: Wiring) -> List<List<Text>> {
+fn heading(take cells: List<Text>) -> Row { Row { cells, kind: :heading } }
+
+fn row(take cells: List<Text>, is_flagged: Bool) -> Row {
+  Row { cells, kind: if is_flagged { :flagged } else { :plain } }
+}
+
+// A section that both the list and the drawing show. Its remark goes below its rows.
+pub data Table {
+  title: Text,
+  alignments: List<unicode.Align>,
+  rows: List<Row>,
+  remark: Text? = none,
+}
+
+const too_many_wirings =
+  "There are too many wirings to try them all, so another might need fewer conductors."
+
+pub fn cable_table(wiring: Wiring) -> Table {
   boxes = wiring.plan.boxes
-  var rows: List<List<Text>> = [["cable", "from", "to", "conductors", "needs", "has", "verdict"]]
+  var rows: List<Row> = [heading(["cable", "from", "to", "conductors", "needs", "has", "verdict"])]
   for id, cable in wiring.plan.cables {
     fill = wiring.fills[id]
-    rows.push([
+    cells: List<Text> = [
       cable.name,
       boxes[cable.from],
       boxes[cable.to],
@@ -68,16 +85,16 @@ pub fn cable_table(wiring: Wiring) -> List<List<Text>> {
       fill.needs().label(),
       cable.cores?.label() else "-",
       verdict(cable, fill),
-    ])
+    ]
+    rows.push(row(cells, is_short(cable, fill)))
   }
 
-  rows
-}
-
-// What's said below the table of cables.
-pub fn cable_remarks(wiring: Wiring) -> List<Text> {
-  if wiring.is_best { return [] }
-  ["There are too many wirings to try them all, so another might need fewer conductors."]
+  Table {
+    title: "Cables",
+    alignments: [:left, :left, :left, :right, :left, :left, :left],
+    rows,
+    remark: if wiring.is_best { none } else { too_many_wirings },
+  }
 }
 
 pub fn net_name(plan: Plan, net: Net) -> Text {
@@ -153,14 +170,17 @@ fn section(title: Str, lines: [Text]) -> Text {
   "{title}\n" + lines.map(line => "  {line}\n").join("")
 }
 
+fn Table.section(self) -> Text {
+  var lines = aligned(@rows.map(row => row.cells), @alignments)
+  if @remark is some(remark) { lines.push(remark) }
+  section(@title, lines)
+}
+
 pub fn report(wiring: Wiring) -> Text {
   proved require is_faithful(wiring)
 
   plan = wiring.plan
-  var sections: List<Text> = [
-    section("Cables", aligned(cable_table(wiring), cable_alignments) + cable_remarks(wiring)),
-    section("Lamps", lamp_table(plan)),
-  ]
+  var sections: List<Text> = [cable_table(wiring).section(), section("Lamps", lamp_table(plan))]
   for id, box in wiring.boxes {
     sections.push(section("Box {plan.boxes[id]}", joint_table(plan, box)))
   }

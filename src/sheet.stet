@@ -1,9 +1,10 @@
 // The whole SVG drawing: the list of cables and a key, and below them the boxes.
 import markup
+import unicode
 import ./box_drawing { Columns, draw_box, draw_wire, text_width }
 import ./colors { Role }
 import ./design { is_faithful }
-import ./report { cable_alignments, cable_remarks, cable_table, is_short }
+import ./report { Row, Table, cable_table }
 import ./wiring { Wiring }
 
 const style: Html = embed "style.html"
@@ -31,10 +32,11 @@ fn panel(title: Str, lines: [Html], width: Int) -> Panel {
 const column_gap = 15
 
 // The x at which each column begins, and then where another would.
-fn column_starts(rows: [List<Text>]) -> List<Int> {
+fn column_starts(table: Table) -> List<Int> {
   var starts: List<Int> = [0]
-  for column in 0..cable_alignments.size {
-    width = rows.map(row => text_width(row[column], 12)).max() else panic("the table has a heading")
+  for column in 0..table.alignments.size {
+    width =
+      table.rows.map(row => text_width(row.cells[column], 12)).max() else panic("a table has a row")
     starts.push(starts[column] + width + column_gap)
   }
 
@@ -43,35 +45,39 @@ fn column_starts(rows: [List<Text>]) -> List<Int> {
 
 // Each cell is a text of its own. In one text, a name that's read from right to left would turn the
 // cells after it around.
-fn draw_row(cells: [Text], class: Str, starts: [Int], y: Int) -> Html {
-  texts = List<Html>.filled_by(cells.size, column => {
-    (x, anchor) = match cable_alignments[column] {
+fn draw_row(row: Row, alignments: [unicode.Align], starts: [Int], y: Int) -> Html {
+  class = match row.kind {
+    :heading => "note"
+    :plain => "row"
+    :flagged => "flagged"
+  }
+
+  texts = List<Html>.filled_by(row.cells.size, column => {
+    (x, anchor) = match alignments[column] {
       :left => (starts[column], "start")
       :right => (starts[column + 1] - column_gap, "end")
     }
 
-    "<text class='{class}' x='{x}' y='{y}' text-anchor='{anchor}'>{cells[column]}</text>"
+    "<text class='{class}' x='{x}' y='{y}' text-anchor='{anchor}'>{row.cells[column]}</text>"
   })
 
   "{texts}\n"
 }
 
-fn cable_panel(wiring: Wiring) -> Panel {
-  rows = cable_table(wiring)
-  starts = column_starts(rows)
-  var lines: List<Html> = [draw_row(rows[0], "note", starts, line_y(0))]
-  for id, cable in wiring.plan.cables {
-    class = if is_short(cable, wiring.fills[id]) { "flagged" } else { "row" }
-    lines.push(draw_row(rows[id + 1], class, starts, line_y(lines.size)))
+fn table_panel(table: Table) -> Panel {
+  starts = column_starts(table)
+  var lines = List<Html>()
+  for row in table.rows {
+    lines.push(draw_row(row, table.alignments, starts, line_y(lines.size)))
   }
 
-  var width = starts[cable_alignments.size] - column_gap
-  for remark in cable_remarks(wiring) {
+  var width = starts[table.alignments.size] - column_gap
+  if table.remark is some(remark) {
     lines.push("<text class='note' y='{line_y(lines.size)}'>{remark}</text>\n")
     width = max(width, text_width(remark, 12))
   }
 
-  panel("Cables", lines, width)
+  panel(table.title, lines, width)
 }
 
 fn key_panel(wiring: Wiring) -> Panel {
@@ -98,7 +104,7 @@ pub fn draw(wiring: Wiring) -> Text {
   proved require is_faithful(wiring)
 
   columns = Columns(wiring)
-  cables = cable_panel(wiring)
+  cables = table_panel(cable_table(wiring))
   key = key_panel(wiring)
   stride = 2 * columns.edge + margin
 
