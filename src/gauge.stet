@@ -2,6 +2,7 @@
 
 pub type SquareMillimeters = Decimal(2)
 pub type Amps = Decimal(2)
+pub type Fuse = Amps where 0 < it <= 54
 
 pub table Gauge | area: SquareMillimeters | largest_fuse: Amps {
   mm0_75        | 0.75                    | 6
@@ -19,4 +20,10 @@ pub fn Gauge.label(self) -> Text { @area.text().without_trailing_zeros() }
 pub fn Gauge.parse(word: Str) -> Gauge? {
   area = try SquareMillimeters.read(word)
   Gauge.all.first_where(gauge => gauge.area == area)
+}
+
+// The least that's ever chosen for a cable behind this fuse.
+pub fn thinnest_for(fuse: Fuse) -> Gauge {
+  Gauge.all.first_where(gauge => gauge.area >= 1.5 and fuse <= gauge.largest_fuse)
+    else panic("the thickest size takes any fuse")
 }

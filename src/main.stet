@@ -18,7 +18,7 @@ data Options {
 Options is cli.Cli { plan as "PLAN", svg as "--svg FILE" }
 
 table Exit    | code: u8 {
-  short_cable | 1
+  flagged     | 1
   bad_input   | 2
   lost_output | 3
 }
@@ -108,9 +108,9 @@ fn run(options: Options) {
     fail Problem { exit: :lost_output, message: "the list is incomplete: {e}" }
   }
 
-  short = report.short_cables(wiring)
-  if not short.is_empty() {
-    fail Problem { exit: :short_cable, message: "too few conductors in {short.join(", ")}" }
+  complaints = report.complaints(wiring)
+  if not complaints.is_empty() {
+    fail Problem { exit: :flagged, message: complaints.join("; ") }
   }
 }
 

@@ -150,6 +150,47 @@ test "power needs each cable's length, and watts need power" with scenarios {
   })
 }
 
+const tunnel = """
+  box panel bow
+  supply in panel unearthed
+  power 12 fuse 2 drop 3.5
+  cable A from panel to bow size 1.5 cores 2 length 9
+  switch s in panel
+  lamp tunnel in bow by s
+  watts tunnel 24
+  """
+
+test "each size takes its largest fuse, and is too thin for any more" with scenarios {
+  (size, fuse) =
+    each(("0.75", 6), ("1", 8), ("1.5", 12), ("2.5", 17), ("4", 22), ("6", 29), ("10", 40))
+  plan = tunnel.replace("size 1.5", "size {size}").replace("length 9", "length 1")
+  with_tool(() => {
+    safe = run_command("-", input: plan.replace("fuse 2", "fuse {fuse}"))
+    expect safe.exit_code == 0 and safe.stdout.contains(" {size}  ok\n")
+
+    thin = run_command("-", input: plan.replace("fuse 2", "fuse {fuse}.01"))
+    expect thin.exit_code == 1 and thin.stdout.contains(" {size}  TOO THIN\n")
+    expect thin.stderr == "houseboat: too thin for the fuse: A\n"
+  })
+}
+
+test "a chosen size is at least 1.5, and takes the fuse" with scenarios {
+  (fuse, size) = each(("2", "1.5"), ("12", "1.5"), ("12.01", "2.5"), ("40", "10"), ("54", "16"))
+  plan = tunnel.replace("size 1.5", "").replace("length 9", "length 1")
+  with_tool(() => {
+    ran = run_command("-", input: plan.replace("fuse 2", "fuse {fuse}"))
+    expect ran.exit_code == 0 and ran.stdout.contains(" {size}  chosen\n")
+  })
+}
+
+test "a load that's only just over the fuse is rounded up, and flagged" with scenarios {
+  with_tool(() => {
+    ran = run_command("-", input: tunnel.replace("24", "24.01").replace("length 9", "length 1"))
+    expect ran.stdout.contains("\nFuse\n  load 2.01 A, fuse 2.00 A: OVERLOADED\n\nBox panel")
+    expect ran.exit_code == 1 and ran.stderr == "houseboat: the fuse is overloaded\n"
+  })
+}
+
 const berth = """
   box hall berth
   supply in hall

@@ -1,7 +1,7 @@
 // What the electrician tells us about his boat.
 import graph
 import ./colors { Colors }
-import ./gauge { Amps, Gauge }
+import ./gauge { Fuse, Gauge }
 
 // A position in Plan.boxes.
 pub type BoxId = Size
@@ -17,8 +17,6 @@ pub type Wattage = Watts where 0 < it <= 10_000
 
 pub type Percent = Decimal(2)
 pub type AllowedDrop = Percent where 0 < it <= 100
-
-pub type Fuse = Amps where 0 < it <= 54
 
 // The conductors of a cable. The protective one is never counted among the working ones.
 pub data Cores { working: Size, has_protective: Bool }

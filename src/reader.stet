@@ -1,10 +1,10 @@
 // Reads a plan from its text. README.md describes the format.
 import unicode
 import ./colors { Color, Colors, Insulation, Role }
-import ./gauge { Amps, Gauge }
+import ./gauge { Amps, Fuse, Gauge }
 import ./plan {
-  AllowedDrop, BoxId, Cable, Cores, Fuse, Lamp, Length, Meters, Percent, Plan, Power, Supply,
-  Switch, Voltage, Volts, Wattage, Watts, network,
+  AllowedDrop, BoxId, Cable, Cores, Lamp, Length, Meters, Percent, Plan, Power, Supply, Switch,
+  Voltage, Volts, Wattage, Watts, network,
 }
 
 // `line` is none if the mistake is something that the whole plan lacks.

@@ -4,6 +4,7 @@ import ./circuit { Net, Place }
 import ./design { is_faithful }
 import ./fill { Core, Fill, has_core, shortage }
 import ./plan { Cable, Cores, Plan }
+import ./sizing { Sizing }
 import ./wiring { Device, End, OpenBox, Wiring }
 
 pub fn is_short(cable: Cable, fill: Fill) -> Bool {
@@ -34,6 +35,28 @@ pub fn short_cables(wiring: Wiring) -> List<Text> {
   }
 
   names
+}
+
+fn thin_cables(wiring: Wiring, sizing: Sizing) -> List<Text> {
+  var names = List<Text>()
+  for id, cable in wiring.plan.cables {
+    if wiring.is_used(id) and sizing.is_too_thin(id) { names.push(cable.name) }
+  }
+
+  names
+}
+
+// What standard error says of each kind of flag that was raised.
+pub fn complaints(wiring: Wiring) -> List<Text> {
+  var found = List<Text>()
+  short = short_cables(wiring)
+  if not short.is_empty() { found.push("too few conductors in {short.join(", ")}") }
+
+  sizing = wiring.sizing else return found
+  thin = thin_cables(wiring, sizing)
+  if not thin.is_empty() { found.push("too thin for the fuse: {thin.join(", ")}") }
+  if sizing.is_overloaded() { found.push("the fuse is overloaded") }
+  found
 }
 
 fn describe_shortage(missing: Cores) -> Text {
@@ -95,6 +118,35 @@ pub fn cable_table(wiring: Wiring) -> Table {
     rows,
     remark: if wiring.is_best { none } else { too_many_wirings },
   }
+}
+
+fn size_table(wiring: Wiring, sizing: Sizing) -> Table {
+  var rows: List<Row> = [heading(["cable", "mm2", "verdict"])]
+  for id, cable in wiring.plan.cables {
+    if not wiring.is_used(id) { continue }
+    is_thin = sizing.is_too_thin(id)
+    said = if is_thin { "TOO THIN" } else if cable.gauge is none { "chosen" } else { "ok" }
+    rows.push(row([cable.name, sizing.gauges[id].label(), said], is_thin))
+  }
+
+  Table { title: "Sizes", alignments: [:left, :right, :left], rows }
+}
+
+// A Decimal is too small for the drop that the largest numbers in a plan can give.
+fn with_two_decimals(hundredths: i128) -> Text {
+  "{hundredths / 100}.{Int(hundredths % 100).zero_pad(2)}"
+}
+
+fn fuse_table(sizing: Sizing) -> Table {
+  said = if sizing.is_overloaded() { "OVERLOADED" } else { "ok" }
+  line = "load {with_two_decimals(sizing.amps())} A, fuse {sizing.power.fuse} A: {said}"
+  Table { title: "Fuse", alignments: [:left], rows: [row([line], sizing.is_overloaded())] }
+}
+
+// A plan without power has none of these.
+pub fn power_tables(wiring: Wiring) -> List<Table> {
+  sizing = wiring.sizing else return []
+  [size_table(wiring, sizing), fuse_table(sizing)]
 }
 
 pub fn net_name(plan: Plan, net: Net) -> Text {
@@ -181,6 +233,7 @@ pub fn report(wiring: Wiring) -> Text {
 
   plan = wiring.plan
   var sections: List<Text> = [cable_table(wiring).section(), section("Lamps", lamp_table(plan))]
+  for table in power_tables(wiring) { sections.push(table.section()) }
   for id, box in wiring.boxes {
     sections.push(section("Box {plan.boxes[id]}", joint_table(plan, box)))
   }

@@ -3,6 +3,7 @@ import ./circuit { Net, Pin, Place }
 import ./fill { Core, Fill }
 import ./plan { BoxId, Plan }
 import ./routing { Routed }
+import ./sizing { Sizing, size_cables }
 
 pub type Device = supply | switch(Place) | fitting(lamp: Int, box: BoxId)
 
@@ -57,8 +58,15 @@ pub fn OpenBox.connector_names(self) -> List<Text?> {
 }
 
 // `fills` has an item for each of the plan's cables, and `boxes` has one for each of its boxes. If
-// it `is_best`, no other wiring lacks fewer conductors, or as few with less wire.
-pub data Wiring { plan: Plan, fills: List<Fill>, boxes: List<OpenBox>, is_best: Bool }
+// it `is_best`, no other wiring lacks fewer conductors, or as few with less wire. It has a `sizing`
+// if the plan has power.
+pub data Wiring {
+  plan: Plan,
+  fills: List<Fill>,
+  boxes: List<OpenBox>,
+  is_best: Bool,
+  sizing: Sizing?,
+}
 
 fn Device.pins(self, is_earthed: Bool) -> List<Pin> {
   var pins: List<Pin> = match self {
@@ -96,11 +104,13 @@ pub fn Wiring.net_at(self, end: End) -> Net? {
   }
 }
 
+pub fn Wiring.is_used(self, cable: Size) -> Bool { @fills[cable].needs().count() > 0 }
+
 // The parts in each box. A cable that isn't used is left out.
 pub fn Wiring.parts_by_box(self) -> List<List<Part>> {
   var parts = List.filled(@plan.boxes.size, List<Part>())
   for id, cable in @plan.cables {
-    if @fills[id].needs().count() == 0 { continue }
+    if not @is_used(id) { continue }
     parts[cable.from].push(:cable(id))
     parts[cable.to].push(:cable(id))
   }
@@ -136,7 +146,15 @@ fn Wiring.open_box(self, parts: [Part]) -> OpenBox {
 }
 
 pub fn connect(take routed: Routed) -> Wiring {
-  var wiring = Wiring { plan: routed.plan, fills: routed.fills, boxes: [], is_best: routed.is_best }
+  sizing = routed.plan.power.map(power => size_cables(routed.plan, power))
+  var wiring = Wiring {
+    plan: routed.plan,
+    fills: routed.fills,
+    boxes: [],
+    is_best: routed.is_best,
+    sizing,
+  }
+
   wiring.boxes = wiring.parts_by_box().map(parts => wiring.open_box(parts))
   wiring
 }
