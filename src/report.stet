@@ -3,6 +3,7 @@ import unicode
 import ./circuit { Net, Place }
 import ./design { is_faithful }
 import ./fill { Core, Fill, has_core, shortage }
+import ./losses { percent_lost, volts_lost }
 import ./plan { Cable, Cores, Plan }
 import ./sizing { Sizing }
 import ./wiring { Device, End, OpenBox, Wiring }
@@ -46,6 +47,15 @@ fn thin_cables(wiring: Wiring, sizing: Sizing) -> List<Text> {
   names
 }
 
+fn dim_lamps(plan: Plan, sizing: Sizing) -> List<Text> {
+  var names = List<Text>()
+  for drop in sizing.drops {
+    if sizing.is_too_dim(drop) { names.push_unique(plan.lamps[drop.lamp].name) }
+  }
+
+  names
+}
+
 // What standard error says of each kind of flag that was raised.
 pub fn complaints(wiring: Wiring) -> List<Text> {
   var found = List<Text>()
@@ -55,6 +65,8 @@ pub fn complaints(wiring: Wiring) -> List<Text> {
   sizing = wiring.sizing else return found
   thin = thin_cables(wiring, sizing)
   if not thin.is_empty() { found.push("too thin for the fuse: {thin.join(", ")}") }
+  dim = dim_lamps(wiring.plan, sizing)
+  if not dim.is_empty() { found.push("too dim: {dim.join(", ")}") }
   if sizing.is_overloaded() { found.push("the fuse is overloaded") }
   found
 }
@@ -137,6 +149,23 @@ fn with_two_decimals(hundredths: i128) -> Text {
   "{hundredths / 100}.{Int(hundredths % 100).zero_pad(2)}"
 }
 
+fn drop_table(plan: Plan, sizing: Sizing) -> Table {
+  var rows: List<Row> = [heading(["lamp", "box", "volts", "percent", "verdict"])]
+  for drop in sizing.drops {
+    is_dim = sizing.is_too_dim(drop)
+    cells: List<Text> = [
+      plan.lamps[drop.lamp].name,
+      plan.boxes[drop.box],
+      with_two_decimals(volts_lost(drop.loss, sizing.power)),
+      with_two_decimals(percent_lost(drop.loss, sizing.power)),
+      if is_dim { "TOO DIM" } else { "ok" },
+    ]
+    rows.push(row(cells, is_dim))
+  }
+
+  Table { title: "Drops", alignments: [:left, :left, :right, :right, :left], rows }
+}
+
 fn fuse_table(sizing: Sizing) -> Table {
   said = if sizing.is_overloaded() { "OVERLOADED" } else { "ok" }
   line = "load {with_two_decimals(sizing.amps())} A, fuse {sizing.power.fuse} A: {said}"
@@ -146,7 +175,7 @@ fn fuse_table(sizing: Sizing) -> Table {
 // A plan without power has none of these.
 pub fn power_tables(wiring: Wiring) -> List<Table> {
   sizing = wiring.sizing else return []
-  [size_table(wiring, sizing), fuse_table(sizing)]
+  [size_table(wiring, sizing), drop_table(wiring.plan, sizing), fuse_table(sizing)]
 }
 
 pub fn net_name(plan: Plan, net: Net) -> Text {

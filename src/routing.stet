@@ -219,9 +219,10 @@ fn start_afresh(plan: Plan, take best: Attempt) -> Attempt {
   best
 }
 
-// `plan` has each lamp's switches in their order from the feed, and `fills` has an item for each of
-// its cables. If it `is_best`, no other wiring costs less. Otherwise there were too many to try.
-pub data Routed { plan: Plan, fills: List<Fill>, is_best: Bool }
+// `plan` has each lamp's switches in their order from the feed, `runs` has each of its legs, and
+// `fills` has an item for each of its cables. If it `is_best`, no other wiring costs less.
+// Otherwise there were too many to try.
+pub data Routed { plan: Plan, runs: List<Run>, fills: List<Fill>, is_best: Bool }
 
 const usual_budget = Budget { steps: 3_000_000 }
 
@@ -237,5 +238,5 @@ pub fn route(plan: Plan, budget: Budget = usual_budget) -> Routed {
   }
 
   fills = best.router.loads.map(load => load.fill())
-  Routed { plan: best.plan, fills, is_best: finding.is_settled }
+  Routed { plan: best.plan, runs: best.router.runs, fills, is_best: finding.is_settled }
 }

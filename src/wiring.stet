@@ -146,7 +146,7 @@ fn Wiring.open_box(self, parts: [Part]) -> OpenBox {
 }
 
 pub fn connect(take routed: Routed) -> Wiring {
-  sizing = routed.plan.power.map(power => size_cables(routed.plan, power))
+  sizing = routed.plan.power.map(power => size_cables(routed, power))
   var wiring = Wiring {
     plan: routed.plan,
     fills: routed.fills,
