@@ -4,13 +4,14 @@ import graph
 import random
 import server/scenarios { CommandResult }
 
-data Cable { name: Text, from: Text, to: Text, cores: Text? }
-data Lamp { name: Text, boxes: List<Text>, switches: List<Text> }
+pub data Cable { name: Text, from: Text, to: Text, cores: Text? }
+pub data Lamp { name: Text, boxes: List<Text>, switches: List<Text> }
 
-data Boat {
+pub data Boat {
   boxes: List<Text> = [],
   supply_box: Text = "",
   is_earthed: Bool = true,
+  has_power: Bool = false,
   colors: Map<Text, Text>,
   cables: List<Cable> = [],
   box_of_switch: Map<Text, Text> = Map(),
@@ -26,7 +27,7 @@ const usual_colors: Map<Text, Text> = Map.of_pairs([
   ("protective", "green/yellow"),
 ])
 
-fn read_boat(plan: Str) -> Boat {
+pub fn read_boat(plan: Str) -> Boat {
   var boat = Boat { colors: usual_colors }
   for line in plan.lines() {
     words = line.cut('#').0.words().map(word => Text(word))
@@ -42,6 +43,7 @@ fn read_boat(plan: Str) -> Boat {
         cores = words.find("cores").map(at => Text(words[at + 1]))
         boat.cables.push(Cable { name, from, to, cores })
       }
+      ["power" | "watts", ..] => boat.has_power = true
       ["switch", name, "in", box] => boat.box_of_switch[name] = box
       ["lamp", name, "in", ..] => {
         by_at = words.find("by") else panic("a lamp has switches")
@@ -55,14 +57,16 @@ fn read_boat(plan: Str) -> Boat {
 }
 
 // One end of a core, such as "A:2", or a terminal, such as "switch entry:L1".
-data End { box: Text, name: Text }
+pub data End { box: Text, name: Text }
 
 // A line in a box's list.
-data Joint { box: Text, connector: Text, job: Text, color: Text, ends: List<End> }
+pub data Joint { box: Text, connector: Text, job: Text, color: Text, ends: List<End> }
 
 // `chains` has each lamp's switches from the feed, and `kinds` says what to buy for each of those.
-data Listing {
+// `power_rows` has the rows of Sizes, Drops and Fuse, if the boat has power.
+pub data Listing {
   cable_rows: List<List<Text>>,
+  power_rows: List<List<List<Text>>>,
   chains: Map<Text, List<Text>> = Map(),
   kinds: Map<Text, Text> = Map(),
   joints: List<Joint> = [],
@@ -75,18 +79,24 @@ fn rows_of(section: Str) -> List<List<Text>> {
   })
 }
 
-fn read_listing(printed: Str, boat: Boat) -> Listing {
+pub fn read_listing(printed: Str, boat: Boat) -> Listing {
   sections = printed.split_text("\n\n").map(section => Text(section))
+  power_titles: List<Text> = if boat.has_power { ["Sizes", "Drops", "Fuse"] } else { [] }
+  first_box = 2 + power_titles.size
   expect sections.map(section => Text(section.cut('\n').0))
-    == ["Cables", "Lamps"] + boat.boxes.map(box => "Box {box}")
+    == ["Cables", "Lamps"] + power_titles + boat.boxes.map(box => "Box {box}")
 
   cable_rows = rows_of(sections[0])[1..].filter(row => not row[0].starts_with("There are too many"))
-  var listing = Listing { cable_rows }
+  var listing = Listing {
+    cable_rows,
+    power_rows: sections[2..first_box].map(section => rows_of(section)),
+  }
+
   lamp_rows = rows_of(sections[1])
   expect lamp_rows.map(row => row[0]) == boat.lamps.map(lamp => lamp.name)
   for at, lamp in boat.lamps { listing.read_chain(lamp, lamp_rows[at][1]) }
   for at, box in boat.boxes {
-    for row in rows_of(sections[2 + at]) {
+    for row in rows_of(sections[first_box + at]) {
       if row != ["nothing to connect"] { listing.read_joint(box, row) }
     }
   }
@@ -133,7 +143,7 @@ fn Cable.ends(self, core: Str) -> List<End> {
 }
 
 // The cores that the list says a cable needs.
-fn Listing.needs(self, cable: Int) -> List<Text> { cores_of(@cable_rows[cable][4]) }
+pub fn Listing.needs(self, cable: Int) -> List<Text> { cores_of(@cable_rows[cable][4]) }
 
 fn lacking(cable: Cable, needs: [Text]) -> List<Text> {
   size = cable.cores else return []
@@ -155,7 +165,8 @@ fn verdict(cable: Cable, needs: [Text]) -> Text {
 }
 
 // The table, the marks in the boxes, the message and the exit code all flag just what's lacking.
-fn check_flags(boat: Boat, listing: Listing, ran: CommandResult) {
+// `others` has what else the message should say.
+pub fn check_flags(boat: Boat, listing: Listing, ran: CommandResult, take others: List<Text> = []) {
   expect listing.cable_rows.size == boat.cables.size
   var missing = Set<End>(), short = List<Text>()
   for at, cable in boat.cables {
@@ -172,9 +183,14 @@ fn check_flags(boat: Boat, listing: Listing, ran: CommandResult) {
   }
 
   expect listing.marked_missing == missing
-  expect ran.exit_code == u8(not short.is_empty())
+  var complaints = others
+  if not short.is_empty() {
+    complaints.insert(0, "too few conductors in {short.join(", ")}")
+  }
+
+  expect ran.exit_code == u8(not complaints.is_empty())
   expect ran.stderr
-    == if short.is_empty() { "" } else { "houseboat: too few conductors in {short.join(", ")}\n" }
+    == if complaints.is_empty() { "" } else { "houseboat: {complaints.join("; ")}\n" }
 }
 
 // The switches that he buys, whatever the program believes of them.
@@ -190,13 +206,13 @@ fn closed_contacts(kind: Str, is_flipped: Bool) -> List<(Text, Text)> {
   }
 }
 
-fn Boat.supply(self, pin: Str) -> End { End { box: @supply_box, name: "supply:{pin}" } }
+pub fn Boat.supply(self, pin: Str) -> End { End { box: @supply_box, name: "supply:{pin}" } }
 
 fn Boat.switch(self, name: Str, pin: Str) -> End {
   End { box: @box_of_switch[name], name: "switch {name}:{pin}" }
 }
 
-fn Lamp.fitting(self, box: Str, pin: Str) -> End { End { box, name: "lamp {@name}:{pin}" } }
+pub fn Lamp.fitting(self, box: Str, pin: Str) -> End { End { box, name: "lamp {@name}:{pin}" } }
 
 // Every terminal of what the plan mounts, in the box where the plan puts it.
 fn terminals(boat: Boat, listing: Listing) -> Set<End> {
@@ -218,10 +234,10 @@ fn terminals(boat: Boat, listing: Listing) -> Set<End> {
 }
 
 // For each end, the others that a joint or a core connects it to.
-type Wires = Map<End, List<End>>
+pub type Wires = Map<End, List<End>>
 
 // Each terminal and each end of each needed core is in one joint, and nothing else is in any.
-fn install(boat: Boat, listing: Listing) -> Wires {
+pub fn install(boat: Boat, listing: Listing) -> Wires {
   var wires = Wires()
   devices = terminals(boat, listing)
   for joint in listing.joints {
@@ -287,8 +303,8 @@ fn jobs(boat: Boat, listing: Listing) -> List<(Text, Text, End)> {
   all
 }
 
-// Turns the power on, and says which lamps are lit. Nothing may be shorted.
-fn lit_lamps(boat: Boat, listing: Listing, take wires: Wires, flipped: Set<Text>) -> List<Bool> {
+// Adds the contacts that are closed.
+pub fn switched(boat: Boat, listing: Listing, take wires: Wires, flipped: Set<Text>) -> Wires {
   for name, kind in listing.kinds {
     for (a, b) in closed_contacts(kind, flipped.has(name)) {
       wires[boat.switch(name, a)].push(boat.switch(name, b))
@@ -296,6 +312,12 @@ fn lit_lamps(boat: Boat, listing: Listing, take wires: Wires, flipped: Set<Text>
     }
   }
 
+  wires
+}
+
+// Turns the power on, and says which lamps are lit. Nothing may be shorted.
+fn lit_lamps(boat: Boat, listing: Listing, installed: Wires, flipped: Set<Text>) -> List<Bool> {
+  wires = switched(boat, listing, installed, flipped)
   live = reached(wires, boat.supply("L"))
   returned = reached(wires, boat.supply("N"))
   earthed = if boat.is_earthed { reached(wires, boat.supply("E")) } else { Set<End>() }

@@ -2,6 +2,7 @@
 import server/scenarios { CommandResult, read_file, run_command, start_command, write_file }
 import ./bench
 import ./boats
+import ./meter
 
 const hall = """
   box panel ceiling door bed
@@ -332,6 +333,22 @@ test "a drop that's only just over its limit is rounded up, and flagged" with sc
     expect ran.stdout.contains("\n  tunnel  bow  42.01     3.51  TOO DIM\n")
     expect ran.exit_code == 1
       and ran.stderr == "houseboat: too dim: tunnel; the fuse is overloaded\n"
+  })
+}
+
+test "a boat that's wired from the printed list measures as it says" (seed: u32) with scenarios {
+  plan =
+    boats.written(boats.with_power(boats.random_boat(seed, max_lamps: 3, max_switches: 4), seed))
+  with_tool(() => meter.wire_and_measure(plan, run_command("-", input: plan)))
+}
+
+test "power changes no route and no connection" (seed: u32) with scenarios {
+  boat = boats.random_boat(seed, max_lamps: 3, max_switches: 4)
+  with_tool(() => {
+    plain = run_command("-", input: boats.written(boat)).stdout
+    powered = run_command("-", input: boats.written(boats.with_power(boat, seed))).stdout
+    sections = powered.split_text("\n\n").list()
+    expect (sections[..2] + sections[5..]).join("\n\n") == plain
   })
 }
 
