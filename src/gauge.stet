@@ -25,8 +25,7 @@ pub fn Gauge.parse(word: Str) -> Gauge? {
   Gauge.all.first_where(gauge => gauge.area == area)
 }
 
-// The least that's ever chosen for a cable behind this fuse.
-pub fn thinnest_for(fuse: Fuse) -> Gauge {
-  Gauge.all.first_where(gauge => gauge.area >= 1.5 and fuse <= gauge.largest_fuse)
-    else panic("the thickest size takes any fuse")
+// The sizes that may be chosen behind this fuse, from the thinnest up.
+pub fn offered_for(fuse: Fuse) -> List<Gauge> {
+  Gauge.all.filter(gauge => gauge.area >= 1.5 and fuse <= gauge.largest_fuse)
 }

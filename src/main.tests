@@ -326,6 +326,110 @@ test "a current may return by another cable, and an unused one has no size" with
   expect_list(plan, expected)
 }
 
+test "a fitting that no choice could cure is left out of account" with scenarios {
+  plan = """
+    box panel mid mast
+    supply in panel unearthed
+    power 12 fuse 15
+    cable A from panel to mid length 1
+    cable B from mid to mast cores 2 length 10 size 0.75
+    switch s in mid
+    switch t in mid
+    lamp anchor in mast by s
+    lamp flood in mid by t
+    watts anchor 12
+    watts flood 174
+    """
+  expected = """
+    Cables
+      cable  from   to    conductors  needs  has  verdict
+      A      panel  mid            2  2      -    to be chosen
+      B      mid    mast           2  2      2    ok
+
+    Lamps
+      anchor  feed > s (one-way) > lamp in mast
+      flood   feed > t (one-way) > lamp in mid
+
+    Sizes
+      cable   mm2  verdict
+      A       2.5  chosen
+      B      0.75  TOO THIN
+
+    Drops
+      lamp    box   volts  percent  verdict
+      anchor  mast   0.69     5.70  TOO DIM
+      flood   mid    0.22     1.81  ok
+
+    Fuse
+      load 15.50 A, fuse 15.00 A: OVERLOADED
+
+    Box panel
+      direct  feed    brown  A:1, supply:L
+      direct  return  blue   A:2, supply:N
+
+    Box mid
+      X1      feed             brown   A:1, switch s:C, switch t:C
+      direct  anchor switched  orange  B:2, switch s:L1
+      direct  flood switched   orange  switch t:L1, lamp flood:L
+      X2      return           blue    A:2, B:1, lamp flood:N
+
+    Box mast
+      direct  anchor switched  orange  B:2, lamp anchor:L
+      direct  return           blue    B:1, lamp anchor:N
+
+    """
+  expect_list(plan, expected, "too thin for the fuse: B; too dim: anchor; the fuse is overloaded")
+}
+
+test "missing cores count as present, and the first of two alike is the smaller" with scenarios {
+  plan = """
+    box panel mid bow
+    supply in panel unearthed
+    power 12 fuse 5
+    cable A from panel to mid length 5
+    cable B from mid to bow cores 1 length 5
+    switch s in panel
+    lamp bow in bow by s
+    watts bow 21
+    """
+  expected = """
+    Cables
+      cable  from   to   conductors  needs  has  verdict
+      A      panel  mid           2  2      -    to be chosen
+      B      mid    bow           2  2      1    TOO FEW: lacks 1 core
+
+    Lamps
+      bow  feed > s (one-way) > lamp in bow
+
+    Sizes
+      cable  mm2  verdict
+      A      1.5  chosen
+      B      2.5  chosen
+
+    Drops
+      lamp  box  volts  percent  verdict
+      bow   bow   0.33     2.73  ok
+
+    Fuse
+      load 1.75 A, fuse 5.00 A: ok
+
+    Box panel
+      direct  feed          brown   supply:L, switch s:C
+      direct  return        blue    A:1, supply:N
+      direct  bow switched  orange  A:2, switch s:L1
+
+    Box mid
+      X1  bow switched  orange  A:2, B:2 (MISSING)
+      X2  return        blue    A:1, B:1
+
+    Box bow
+      direct  bow switched  orange  B:2 (MISSING), lamp bow:L
+      direct  return        blue    B:1, lamp bow:N
+
+    """
+  expect_list(plan, expected, "too few conductors in B")
+}
+
 test "a drop that's only just over its limit is rounded up, and flagged" with scenarios {
   plan = tunnel.replace("12 fuse 2 drop 3.5", "1200 fuse 2 drop 3.5").replace("24", "2400.01")
   with_tool(() => {

@@ -182,6 +182,33 @@ fn check_fuse(boat: Boat, ratings: Ratings, listing: Listing) -> Bool {
   is_overloaded
 }
 
+// The positions of the cables whose size was chosen.
+fn chosen_cables(ratings: Ratings, listing: Listing) -> List<Int> {
+  List
+    .filled_by(ratings.given.size, at => at)
+    .filter(at => ratings.given[at] is none and not listing.needs(at).is_empty())
+}
+
+fn Ratings.choices(self) -> List<Stock> {
+  sizes.filter(size => size.area >= 150 and @fuse <= size.largest_fuse)
+}
+
+// Each fitting that could be bright is, and wouldn't be with any one cable a size smaller.
+fn check_choice(ratings: Ratings, listing: Listing, readings: [Reading], fitted: [Stock]) {
+  chosen = chosen_cables(ratings, listing)
+  var thickest = copy fitted
+  for at in chosen { thickest[at] = size_labeled("16") }
+  curable = readings.filter(reading => ratings.is_bright(reading, thickest))
+  expect curable.all(reading => ratings.is_bright(reading, fitted))
+
+  choices = ratings.choices()
+  for at in chosen {
+    var thinner = copy fitted
+    thinner[at] = choices.last_where(size => size.area < fitted[at].area) else continue
+    expect curable.any(reading => not ratings.is_bright(reading, thinner))
+  }
+}
+
 // However the switches stand, no lit fitting loses more than the list says.
 fn try_switches(boat: Boat, ratings: Ratings, listing: Listing, wires: Wires, fitted: [Stock]) {
   var rng = random.new(wires.size)
@@ -213,6 +240,7 @@ pub fn wire_and_measure(plan: Str, ran: CommandResult) {
   dim = check_drops(ratings, listing, readings, fitted)
   if not dim.is_empty() { complaints.push("too dim: {dim.join(", ")}") }
   if check_fuse(boat, ratings, listing) { complaints.push("the fuse is overloaded") }
+  check_choice(ratings, listing, readings, fitted)
   bench.check_flags(boat, listing, ran, complaints)
   try_switches(boat, ratings, listing, wires, fitted)
 }

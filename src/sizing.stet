@@ -1,7 +1,9 @@
 // Sizes the cables of a plan that has power, and works out its drops and its load.
-import ./gauge { Gauge, thinnest_for }
-import ./losses { Currents, allowed_loss, trace_fittings }
-import ./plan { BoxId, Power, Watts }
+import ./copper { Job, Limit }
+import ./cost { length_of }
+import ./gauge { Gauge, offered_for }
+import ./losses { Currents, Fitting, allowed_loss, trace_fittings }
+import ./plan { BoxId, Cable, Power, Watts }
 import ./routing { Routed }
 
 // What a lamp's fitting in one box loses, with every lamp on.
@@ -19,9 +21,56 @@ pub fn Sizing.is_too_thin(self, cable: Size) -> Bool { @gauges[cable].largest_fu
 
 pub fn Sizing.is_too_dim(self, drop: Drop) -> Bool { drop.loss > allowed_loss(@power) }
 
+// No choice gives any fitting a lower drop than this one.
+fn thickest(cables: [Cable]) -> List<Gauge> { cables.map(cable => cable.gauge else :mm16) }
+
+// What a fitting asks of the open cables, which are those to be sized. Its loss with the thickest
+// sizes has to be within the limit, so these numbers fit in an Int.
+fn limit_of(
+  fitting: Fitting,
+  currents: Currents,
+  cables: [Cable],
+  open: [Size],
+  power: Power,
+) -> Limit {
+  var burdens = List.filled(cables.size, 0), room = Int(allowed_loss(power))
+  for core in fitting.way {
+    burden = Int(currents.burden(core))
+    burdens[core.cable] += burden
+    if cables[core.cable].gauge is some(given) { room -= burden * given.resistance() }
+  }
+
+  Limit { burdens: open.map(id => burdens[id]), room }
+}
+
+fn choose_gauges(routed: Routed, currents: Currents, power: Power) -> List<Gauge> {
+  cables = routed.plan.cables
+  conductors = routed.fills.map(fill => fill.needs().count())
+  open = List<Size>
+    .filled_by(cables.size, id => id)
+    .filter(id => cables[id].gauge is none and conductors[id] > 0)
+
+  var gauges = thickest(cables), limits = List<Limit>()
+  for fitting in currents.fittings {
+    is_curable = currents.loss(fitting, gauges) <= allowed_loss(power)
+    if is_curable {
+      limits.push(limit_of(fitting, currents, cables, open, power))
+    }
+  }
+
+  job = Job {
+    offered: offered_for(power.fuse),
+    strands: open.map(id => length_of(cables[id]) * conductors[id]),
+    limits,
+  }
+
+  for at, pick in copper.choose(job) { gauges[open[at]] = job.offered[pick] }
+  gauges
+}
+
 pub fn size_cables(routed: Routed, power: Power) -> Sizing {
   currents = Currents(trace_fittings(routed.plan, routed.runs))
-  gauges = routed.plan.cables.map(cable => cable.gauge else thinnest_for(power.fuse))
+  gauges = choose_gauges(routed, currents, power)
   drops = currents.fittings.map(fitting => {
     Drop { lamp: fitting.lamp, box: fitting.box, loss: currents.loss(fitting, gauges) }
   })
