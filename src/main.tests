@@ -326,6 +326,70 @@ test "a current may return by another cable, and an unused one has no size" with
   expect_list(plan, expected)
 }
 
+test "the sizes that are chosen take the least copper" with scenarios {
+  plan = """
+    box panel mid fore side
+    supply in panel unearthed
+    power 12 fuse 10
+    cable T from panel to mid length 6
+    cable F from mid to fore length 8
+    cable S from mid to side length 1
+    switch s in panel
+    switch t in mid
+    lamp deck in fore mid by s
+    lamp locker in side by t
+    watts deck 18
+    watts locker 6
+    """
+  expected = """
+    Cables
+      cable  from   to    conductors  needs  has  verdict
+      T      panel  mid            3  3      -    to be chosen
+      F      mid    fore           2  2      -    to be chosen
+      S      mid    side           2  2      -    to be chosen
+
+    Lamps
+      deck    feed > s (one-way) > lamp in fore, mid
+      locker  feed > t (one-way) > lamp in side
+
+    Sizes
+      cable  mm2  verdict
+      T        4  chosen
+      F      2.5  chosen
+      S      1.5  chosen
+
+    Drops
+      lamp    box   volts  percent  verdict
+      deck    fore   0.34     2.83  ok
+      deck    mid    0.18     1.43  ok
+      locker  side   0.12     0.98  ok
+
+    Fuse
+      load 3.50 A, fuse 10.00 A: ok
+
+    Box panel
+      X1      feed           brown   T:1, supply:L, switch s:C
+      direct  return         blue    T:2, supply:N
+      direct  deck switched  orange  T:3, switch s:L1
+
+    Box mid
+      X1      deck switched    orange  T:3, F:2, lamp deck:L
+      X2      return           blue    T:2, F:1, S:1, lamp deck:N
+      direct  feed             brown   T:1, switch t:C
+      direct  locker switched  orange  S:2, switch t:L1
+
+    Box fore
+      direct  deck switched  orange  F:2, lamp deck:L
+      direct  return         blue    F:1, lamp deck:N
+
+    Box side
+      direct  locker switched  orange  S:2, lamp locker:L
+      direct  return           blue    S:1, lamp locker:N
+
+    """
+  expect_list(plan, expected)
+}
+
 test "a fitting that no choice could cure is left out of account" with scenarios {
   plan = """
     box panel mid mast
@@ -453,6 +517,28 @@ test "power changes no route and no connection" (seed: u32) with scenarios {
     powered = run_command("-", input: boats.written(boats.with_power(boat, seed))).stdout
     sections = powered.split_text("\n\n").list()
     expect (sections[..2] + sections[5..]).join("\n\n") == plain
+  })
+}
+
+// A corridor of cables that are all alike, with a lamp at its end.
+fn corridor(cables: Int) -> Text {
+  var plan = "box b0\nsupply in b0\npower 12 fuse 10\nswitch s in b0\n"
+  for to in 1..=cables {
+    plan.add("box b{to}\ncable c{to} from b{to - 1} to b{to} length 1\n")
+  }
+
+  "{plan}lamp far in b{cables} by s\nwatts far {600 / cables}\n"
+}
+
+test "the list says so if there were too many sizes to try" with scenarios {
+  set_time_limit(120s)
+  remark = "There are too many sizes to try them all, so others might take less copper."
+  (cables, has_remark) = each((8, false), (40, true))
+  with_tool(() => {
+    ran = run_command("-", input: corridor(cables))
+    meter.wire_and_measure(corridor(cables), ran)
+    expect ran.exit_code == 0
+    expect ran.stdout.contains("  chosen\n  {remark}\n\nDrops") == has_remark
   })
 }
 

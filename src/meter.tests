@@ -193,7 +193,8 @@ fn Ratings.choices(self) -> List<Stock> {
   sizes.filter(size => size.area >= 150 and @fuse <= size.largest_fuse)
 }
 
-// Each fitting that could be bright is, and wouldn't be with any one cable a size smaller.
+// Each fitting that could be bright is, and wouldn't be with any one cable a size smaller. With few
+// cables, he also tries every choice.
 fn check_choice(ratings: Ratings, listing: Listing, readings: [Reading], fitted: [Stock]) {
   chosen = chosen_cables(ratings, listing)
   var thickest = copy fitted
@@ -207,6 +208,24 @@ fn check_choice(ratings: Ratings, listing: Listing, readings: [Reading], fitted:
     thinner[at] = choices.last_where(size => size.area < fitted[at].area) else continue
     expect curable.any(reading => not ratings.is_bright(reading, thinner))
   }
+
+  if chosen.size > 5 { return }
+
+  // They're in order of the first size that differs, and `min_by` takes the first of a tie.
+  var trials = List.filled(1, copy fitted)
+  for at in chosen {
+    trials = trials.flat_map(trial => choices.map(size => {
+      var next = copy trial
+      next[at] = size
+      next
+    }))
+  }
+
+  bright = trials.filter(trial => curable.all(reading => ratings.is_bright(reading, trial)))
+  conductors = List.filled_by(fitted.size, at => listing.needs(at).size)
+  best =
+    bright.min_by(trial => chosen.sum(at => ratings.lengths[at] * trial[at].area * conductors[at]))
+  expect best == copy fitted
 }
 
 // However the switches stand, no lit fitting loses more than the list says.

@@ -132,6 +132,8 @@ pub fn cable_table(wiring: Wiring) -> Table {
   }
 }
 
+const too_many_sizes = "There are too many sizes to try them all, so others might take less copper."
+
 fn size_table(wiring: Wiring, sizing: Sizing) -> Table {
   var rows: List<Row> = [heading(["cable", "mm2", "verdict"])]
   for id, cable in wiring.plan.cables {
@@ -141,7 +143,12 @@ fn size_table(wiring: Wiring, sizing: Sizing) -> Table {
     rows.push(row([cable.name, sizing.gauges[id].label(), said], is_thin))
   }
 
-  Table { title: "Sizes", alignments: [:left, :right, :left], rows }
+  Table {
+    title: "Sizes",
+    alignments: [:left, :right, :left],
+    rows,
+    remark: if sizing.is_best { none } else { too_many_sizes },
+  }
 }
 
 // A Decimal is too small for the drop that the largest numbers in a plan can give.

@@ -10,7 +10,8 @@ import ./routing { Routed }
 pub data Drop { lamp: Size, box: BoxId, loss: i128 }
 
 // `gauges` has an item for each of the plan's cables, and `load` is what all the fittings take.
-pub data Sizing { power: Power, gauges: List<Gauge>, drops: List<Drop>, load: Watts }
+// Unless it `is_best`, there were too many sizes to try them all.
+pub data Sizing { power: Power, gauges: List<Gauge>, is_best: Bool, drops: List<Drop>, load: Watts }
 
 // In hundredths of an amp, rounded up.
 pub fn Sizing.amps(self) -> Int { (100 * @load.units).ceil_div(@power.volts.units) }
@@ -43,7 +44,8 @@ fn limit_of(
   Limit { burdens: open.map(id => burdens[id]), room }
 }
 
-fn choose_gauges(routed: Routed, currents: Currents, power: Power) -> List<Gauge> {
+// Returns a size for each cable, and whether no others take less copper.
+fn choose_gauges(routed: Routed, currents: Currents, power: Power) -> (List<Gauge>, Bool) {
   cables = routed.plan.cables
   conductors = routed.fills.map(fill => fill.needs().count())
   open = List<Size>
@@ -64,16 +66,17 @@ fn choose_gauges(routed: Routed, currents: Currents, power: Power) -> List<Gauge
     limits,
   }
 
-  for at, pick in copper.choose(job) { gauges[open[at]] = job.offered[pick] }
-  gauges
+  choice = copper.choose(job)
+  for at, pick in choice.picks { gauges[open[at]] = job.offered[pick] }
+  (gauges, choice.is_best)
 }
 
 pub fn size_cables(routed: Routed, power: Power) -> Sizing {
   currents = Currents(trace_fittings(routed.plan, routed.runs))
-  gauges = choose_gauges(routed, currents, power)
+  (gauges, is_best) = choose_gauges(routed, currents, power)
   drops = currents.fittings.map(fitting => {
     Drop { lamp: fitting.lamp, box: fitting.box, loss: currents.loss(fitting, gauges) }
   })
 
-  Sizing { power, gauges, drops, load: currents.fittings.sum(fitting => fitting.watts) }
+  Sizing { power, gauges, is_best, drops, load: currents.fittings.sum(fitting => fitting.watts) }
 }
