@@ -24,6 +24,7 @@ const connector_half_width = 24
 const hole_x = 12
 const title_height = 32
 const wall_padding = 16
+const print_pitch = 15
 
 pub fn Columns.new(wiring: Wiring) -> Columns {
   var level = 50, part_width = 130, most_wires = 0, title_width = 0
@@ -64,7 +65,7 @@ fn print_on(wiring: Wiring, box: BoxId, part: Part) -> List<Text> {
     :cable(id) => {
       cable = plan.cables[id]
       needs = wiring.fills[id].needs().label()
-      [
+      var lines: List<Text> = [
         cable.name,
         "to {plan.boxes[if cable.from == box { cable.to } else { cable.from }]}",
         if cable.cores is some(cores) {
@@ -73,6 +74,8 @@ fn print_on(wiring: Wiring, box: BoxId, part: Part) -> List<Text> {
           "needs {needs}"
         },
       ]
+      if wiring.sizing is some(sizing) { lines.push("{sizing.gauges[id].label()} mm²") }
+      lines
     }
   }
 }
@@ -184,15 +187,16 @@ fn Painter.tag(self, end: End, side: Side, y: Int) -> Html {
 fn draw_print(lines: [Text], x: Int, first_y: Int) -> List<Html> {
   List.filled_by(lines.size, at => {
     class = if at == 0 { "name" } else { "note" }
-    "<text class='{class}' x='{x}' y='{first_y + 15 * at}'>{lines[at]}</text>"
+    "<text class='{class}' x='{x}' y='{first_y + print_pitch * at}'>{lines[at]}</text>"
   })
 }
 
 fn Painter.cable(self, id: Size, placed: PlacedPart) -> Html {
   x = if placed.side == :left { -@columns.edge } else { @columns.part }
   width = @columns.edge - @columns.part
-  print =
-    draw_print(print_on(@wiring, @box, placed.part), x + 12, placed.top + placed.height() / 2 - 11)
+  lines = print_on(@wiring, @box, placed.part)
+  first_y = placed.top + placed.height() / 2 + 4 - print_pitch * (lines.size - 1) / 2
+  print = draw_print(lines, x + 12, first_y)
   class = if is_short(@wiring.plan.cables[id], @wiring.fills[id]) { "cable short" } else { "cable" }
   """
     <g class="{class}">

@@ -8,7 +8,7 @@ pub const pitch = 22
 pub const device_heading = 38
 pub const joint_heading = 14
 
-// A cable is wide enough for three lines of print.
+// A cable is wide enough for four lines of print.
 const min_cable_rows = 3
 const part_gap = 18
 

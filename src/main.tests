@@ -530,15 +530,16 @@ fn corridor(cables: Int) -> Text {
   "{plan}lamp far in b{cables} by s\nwatts far {600 / cables}\n"
 }
 
-test "the list says so if there were too many sizes to try" with scenarios {
+test "the list and the drawing say so if there were too many sizes to try" with scenarios {
   set_time_limit(120s)
   remark = "There are too many sizes to try them all, so others might take less copper."
   (cables, has_remark) = each((8, false), (40, true))
   with_tool(() => {
-    ran = run_command("-", input: corridor(cables))
+    ran = run_command("- --svg far.svg", input: corridor(cables))
     meter.wire_and_measure(corridor(cables), ran)
     expect ran.exit_code == 0
     expect ran.stdout.contains("  chosen\n  {remark}\n\nDrops") == has_remark
+    expect read_file("far.svg")?.contains(">{remark}</text>") == has_remark
   })
 }
 
@@ -663,6 +664,23 @@ test "the drawing lists the cables, and has a key to the colors" with scenarios 
   })
 }
 
+test "the drawing has the sizes, drops and fuse, with their flags in red" with scenarios {
+  plan = tunnel.replace("size 1.5", "size 0.75").replace("fuse 2", "fuse 7").replace("24", "96")
+  with_tool(() => {
+    expect run_command("- --svg boat.svg", input: plan).exit_code == 1
+    drawing = read_file("boat.svg") else panic("the drawing was saved")
+    expect drawing.lines()
+        .filter(line => line.contains("'flagged'"))
+        .map(line => texts_in(line).join(" "))
+      == [
+        "A 0.75 TOO THIN",
+        "tunnel bow 3.36 28.00 TOO DIM",
+        "Fuse load 8.00 A, fuse 7.00 A: OVERLOADED",
+      ]
+    expect texts_in(drawing).count(text => text == "0.75 mm²") == 2
+  })
+}
+
 test "a cable's numbers aren't drawn as part of a Hebrew name" with scenarios {
   with_tool(() => {
     _ = run_command("- --svg hall.svg", input: hall.replace("ceiling", "תקרה"))
@@ -676,6 +694,7 @@ test "a cable's numbers aren't drawn as part of a Hebrew name" with scenarios {
 test "a name that's read from right to left moves nothing else in the drawing" (seed: u32)
     with scenarios {
   var boat = boats.random_boat(seed, max_lamps: 2, max_switches: 3)
+  if each(false, true) { boat = boats.with_power(boat, seed) }
   for edit box in boat.boxes { box.add("א") }
   for edit cable in boat.cables { cable.name.add("א") }
   for edit lamp in boat.lamps {

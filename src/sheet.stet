@@ -1,10 +1,11 @@
-// The whole SVG drawing: the list of cables and a key, and below them the boxes.
+// The whole SVG drawing: the list of cables and a key, then any sizes, drops and fuse, and then the
+// boxes.
 import markup
 import unicode
 import ./box_drawing { Columns, draw_box, draw_wire, text_width }
 import ./colors { Role }
 import ./design { is_faithful }
-import ./report { Row, Table, cable_table }
+import ./report { Row, Table, cable_table, power_tables }
 import ./wiring { Wiring }
 
 const style: Html = embed "style.html"
@@ -107,10 +108,26 @@ pub fn draw(wiring: Wiring) -> Text {
   cables = table_panel(cable_table(wiring))
   key = key_panel(wiring)
   stride = 2 * columns.edge + margin
+  left = margin + columns.edge - columns.wall
+  key_x = left + max(stride, cables.width + margin)
+  var panels: List<Html> = [
+    placed_at(left, margin, cables.markup),
+    placed_at(key_x, margin, key.markup),
+  ]
+
+  power_y = margin + max(cables.height, key.height)
+  var power_x = left, boxes_y = power_y, right = key_x + key.width
+  for table in power_tables(wiring) {
+    drawn = table_panel(table)
+    panels.push(placed_at(power_x, power_y, drawn.markup))
+    boxes_y = max(boxes_y, power_y + drawn.height)
+    right = max(right, power_x + drawn.width)
+    power_x += drawn.width + 2 * margin
+  }
 
   // A box is about twice as wide as it's high, so this many stacks make a roughly square sheet.
   stack_count = min(wiring.boxes.size, max((wiring.boxes.size / 2).isqrt(), 2))
-  var bottoms = List.filled(stack_count, margin + max(cables.height, key.height))
+  var bottoms = List.filled(stack_count, boxes_y)
   var cards = List<Html>()
   for id in 0..wiring.boxes.size {
     card = draw_box(wiring, id, columns)
@@ -119,10 +136,7 @@ pub fn draw(wiring: Wiring) -> Text {
     bottoms[stack] += card.height + margin
   }
 
-  left = margin + columns.edge - columns.wall
-  key_x = left + max(stride, cables.width + margin)
-  panels = [placed_at(left, margin, cables.markup), placed_at(key_x, margin, key.markup)]
-  width = margin + max(stack_count * stride, key_x + key.width)
+  width = margin + max(stack_count * stride, right)
   height = bottoms.max() else panic("a plan has a box")
   svg: Html = """
     <svg xmlns="http://www.w3.org/2000/svg" width="{width}" height="{height}" viewBox="0 0 {width} {height}">

@@ -29,9 +29,24 @@ def random_plan(rng, boxes, lamps, max_switches):
     return "\n".join(lines)
 
 
+def with_power(rng, plan):
+    lines = [f"power {rng.choice([12, 24])} fuse {rng.choice([5, 10, 15])}"]
+    for line in plan.splitlines():
+        keyword, name, *_ = line.split()
+        size = rng.choice(["", "", " size 0.75", " size 2.5"]) if keyword == "cable" else ""
+        lines += [line + size] + [f"watts {name} {rng.randint(1, 40)}"] * (keyword == "lamp")
+    return "\n".join(lines)
+
+
+# The lines of each section that isn't a box's, by its title.
+def listed_tables(listing):
+    sections = [section.splitlines() for section in listing.split("\n\n")]
+    return {title: [line.strip() for line in lines] for title, *lines in sections if not title.startswith("Box ")}
+
+
 def listed_joints(listing):
     boxes = {}
-    for section in listing.split("\n\n")[2:]:
+    for section in listing.split("\n\n")[len(listed_tables(listing)):]:
         title, *lines = section.splitlines()
         rows = [re.split(r"  +", line.strip()) for line in lines if line != "  nothing to connect"]
         boxes[title.removeprefix("Box ")] = sorted(
@@ -187,44 +202,76 @@ def try_switches(plan, circuit):
 # A cable is red just if it lacks a core, and it and each switch are labeled as they're listed.
 def check_labels(boxes, listing):
     rows = {row[0]: row for row in map(str.split, listing.split("\n\n")[0].splitlines()[2:])}
+    sizes = {row[0]: [f"{row[1]} mm²"] for row in map(str.split, listed_tables(listing).get("Sizes", []))}
     kinds = dict(re.findall(r"> (\S+) \((\S+)\)", listing))
     for part in [part for box in boxes.values() for part in of_class(box, "part")]:
         name, notes = of_class(part, "name")[0].text, [note.text for note in of_class(part, "note")]
         if of_class(part, "sheath"):
             needs, has, verdict = rows[name][4:7]
             assert notes[1] == (f"needs {needs}" if has == "-" else f"needs {needs}, has {has}")
+            assert notes[2:] == (sizes[name] if sizes else [])
+            top, bottom = span(of_class(part, "sheath")[0], "y", "height")
+            assert all(top + 10 < int(text.get("y")) < bottom - 3 for text in of_class(part, "cable")[0][1:])
             assert bool(of_class(part, "short")) == bool(of_class(part, "missing")) == (verdict == "TOO")
         elif of_class(part, "contact"):
             assert notes == [kinds[name.removeprefix("switch ")]]
 
 
-# The table of cables has the list's cells, each under its heading and clear of its neighbor.
-def check_table(sheet, listing):
+# A table has the list's cells, each under its heading and clear of its neighbor, and just the flagged
+# rows are red. Returns how far right and down it reaches.
+def check_table(panel, lines):
     rows = collections.defaultdict(list)
-    for cell in sheet.findall("{*}g")[0].findall("{*}text[@text-anchor]"):
+    for cell in panel.findall("{*}text[@text-anchor]"):
         x, width = int(cell.get("x")), 7.2 * len(cell.text)
         left = x - width if cell.get("text-anchor") == "end" else x
-        rows[int(cell.get("y"))].append((cell.text, x, left, left + width))
+        rows[int(cell.get("y"))].append((cell.text, cell.get("class"), x, left, left + width))
     drawn = [rows[y] for y in sorted(rows)]
-    listed = [line for line in listing.split("\n\n")[0].splitlines()[1:] if "too many" not in line]
-    assert [[text for text, *_ in row] for row in drawn] == [re.split(r"  +", line.strip()) for line in listed]
-    for row in drawn:
-        assert [x for _, x, *_ in row] == [x for _, x, *_ in drawn[0]]
+    listed = [line for line in lines if "too many" not in line]
+    assert [[text for text, *_ in row] for row in drawn] == [re.split(r"  +", line) for line in listed]
+    for row, line in zip(drawn, listed):
+        assert {kind == "flagged" for _, kind, *_ in row} == {"TOO" in line or "OVERLOADED" in line}
+        assert [x for _, _, x, *_ in row] == [x for _, _, x, *_ in drawn[0]]
         assert all(right + 7 < left for (*_, right), (*_, left, _) in zip(row, row[1:]))
+    remarks = [note.text for note in of_class(panel, "note") if not note.get("text-anchor")]
+    assert remarks == lines[len(listed):]
+    width = max([right for row in drawn for *_, right in row] + [7.2 * len(text) for text in remarks])
+    return width, max(int(text.get("y")) for text in panel)
+
+
+def origin(group):
+    return [int(n) for n in re.findall(r"\d+", group.get("transform"))]
+
+
+# The drawing has each of the list's tables but Lamps, on the sheet, apart and above the boxes.
+def check_tables(sheet, listing):
+    groups = sheet.findall("{*}g")
+    panels = {group[0].text: group for group in groups if not of_class(group, "box")}
+    boxes_top = min(origin(group)[1] for group in groups if of_class(group, "box"))
+    tables, taken = listed_tables(listing), []
+    del tables["Lamps"], panels["Key"]
+    assert list(panels) == list(tables)
+    for title, lines in tables.items():
+        (x, y), (width, height) = origin(panels[title]), check_table(panels[title], lines)
+        assert x + width < int(sheet.get("width")) and y + height < boxes_top
+        assert all(right < x or bottom < y for right, bottom in taken)
+        taken.append((x + width, y + height))
 
 
 def check(plan):
     ran = subprocess.run([os.environ["PROGRAM"], "-", "--svg", "boat.svg"],
                          input=plan, capture_output=True, text=True)
-    assert ran.returncode == int("MISSING" in ran.stdout), ran.stderr
+    assert ran.returncode == bool(re.search("MISSING|TOO THIN|TOO DIM|OVERLOADED", ran.stdout)), ran.stderr
     sheet = ElementTree.parse("boat.svg").getroot()
     boxes = {of_class(box, "title")[0].text: box for box in of_class(sheet, "box")}
     assert {title: drawn_joints(box) for title, box in boxes.items()} == listed_joints(ran.stdout), plan
     check_labels(boxes, ran.stdout)
-    check_table(sheet, ran.stdout)
+    check_tables(sheet, ran.stdout)
     try_switches(plan, Circuit(boxes))
 
 
 for seed in range(100):
-    check(random_plan(random.Random(seed), boxes=1 + seed % 10, lamps=1 + seed % 4, max_switches=4))
+    plan = random_plan(random.Random(seed), boxes=1 + seed % 10, lamps=1 + seed % 4, max_switches=4)
+    check(plan)
+    check(with_power(random.Random(seed), plan))
 check(random_plan(random.Random(0), boxes=150, lamps=50, max_switches=7))
+check(with_power(random.Random(0), random_plan(random.Random(0), boxes=60, lamps=20, max_switches=3)))
