@@ -155,7 +155,7 @@ fn Search.most_burdened(self, excesses: [Excess]) -> Int {
 
 fn Search.explore(edit self, excesses: [Excess]) {
   if excesses.is_empty() {
-    if @current < @best { @best = @job.candidate(@job.trimmed(@current.picks)) }
+    if @current < @best { @best = @current }
     return
   }
 
@@ -210,7 +210,9 @@ pub fn choose(job: Job, budget: Budget = usual_budget) -> Choice {
     budget: if count <= max_always_tried { none } else { budget },
   }
 
-  search.explore(excesses) catch _ { return Choice { picks: search.best.picks, is_best: false } }
+  search.explore(excesses) catch _ {
+    return Choice { picks: job.trimmed(search.best.picks), is_best: false }
+  }
 
   Choice { picks: search.best.picks, is_best: true }
 }
