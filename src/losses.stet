@@ -14,8 +14,54 @@ pub data Fitting { lamp: Size, box: BoxId, watts: Wattage, way: List<Conductor> 
 
 // `watts` has what each core carries, in hundredths of a watt.
 pub type Currents { pub readonly fittings: List<Fitting>, watts: Map<Conductor, Int> }
+  claim every core: Conductor {
+    (@watts.get(core) else 0) == watts_through(@fittings, [], core)
+  }
+
+// What a core carries while the lamps in `off` are off, and the others are on.
+pub spec fn watts_through(fittings: [Fitting], off: [Size], core: Conductor) -> Int {
+  fittings.sum(fitting => {
+    if off.has(fitting.lamp) {
+      0
+    } else {
+      fitting.watts.units * fitting.way.count(other => other == core)
+    }
+  })
+}
+
+pub spec fn core_loss(fittings: [Fitting], off: [Size], gauges: [Gauge], core: Conductor) -> Int {
+  gauge = gauges.get(core.cable) else return 0
+  core.length.units * watts_through(fittings, off, core) * gauge.resistance()
+}
+
+pub spec fn loss_with(fittings: [Fitting], off: [Size], gauges: [Gauge], fitting: Fitting) -> Int {
+  fitting.way.sum(core => core_loss(fittings, off, gauges, core))
+}
+
+// The worst case is the one that's listed, with every lamp on.
+pub proof fn switching_off_never_adds_loss(
+  fittings: [Fitting],
+  off: [Size],
+  gauges: [Gauge],
+  fitting: Fitting,
+) {
+  claim loss_with(fittings, off, gauges, fitting) <= loss_with(fittings, [], gauges, fitting)
+}
+
+pub proof fn thicker_never_adds_loss(
+  fittings: [Fitting],
+  thin: [Gauge],
+  thick: [Gauge],
+  fitting: Fitting,
+) {
+  require thin.size == thick.size, every id in 0..thin.size { thin[id].area <= thick[id].area }
+
+  claim loss_with(fittings, [], thick, fitting) <= loss_with(fittings, [], thin, fitting)
+}
 
 pub fn Currents.new(take fittings: List<Fitting>) -> Currents {
+  claim result.fittings == old fittings
+
   var watts = Map<Conductor, Int>()
   for fitting in fittings {
     for core in fitting.way { watts.get_or_insert(core, 0) += fitting.watts.units }
@@ -29,9 +75,20 @@ pub fn Currents.burden(self, core: Conductor) -> i128 { i128(core.length.units) 
 
 // `gauges` has an item for each cable.
 pub fn Currents.loss(self, fitting: Fitting, gauges: [Gauge]) -> i128 {
+  claim result == loss_with(@fittings, [], gauges, fitting)
+
   var total = i128(0)
   for core in fitting.way { total += @burden(core) * gauges[core.cable].resistance() }
   total
+}
+
+// The volts that are lost are 0.0175 × loss ÷ (24,000 × the supply's hundredths of a volt).
+pub spec fn is_at_most_volts(loss: Int, power: Power, hundredths: Int) -> Bool {
+  175 * loss * 100 <= hundredths * 10_000 * 24_000 * power.volts.units
+}
+
+pub spec fn is_at_most_percent(loss: Int, power: Power, hundredths: Int) -> Bool {
+  175 * loss * 1_000_000 <= hundredths * 10_000 * 24_000 * power.volts.units * power.volts.units
 }
 
 // The loss that's one volt, which is 24,000 ÷ 0.0175 for each hundredth of a volt of the supply.
@@ -41,15 +98,29 @@ fn seven_volts(power: Power) -> i128 { 9_600_000 * i128(power.volts.units) }
 fn divide_up(dividend: i128, divisor: i128) -> i128 { (dividend + divisor - 1) / divisor }
 
 // In hundredths of a volt, rounded up.
-pub fn volts_lost(loss: i128, power: Power) -> i128 { divide_up(700 * loss, seven_volts(power)) }
+pub fn volts_lost(loss: i128, power: Power) -> i128 {
+  require loss >= 0
+
+  claim is_at_most_volts(loss, power, result) and not is_at_most_volts(loss, power, result - 1)
+
+  divide_up(700 * loss, seven_volts(power))
+}
 
 // In hundredths of a percent, rounded up.
 pub fn percent_lost(loss: i128, power: Power) -> i128 {
+  require loss >= 0
+
+  claim is_at_most_percent(loss, power, result) and not is_at_most_percent(loss, power, result - 1)
+
   divide_up(7_000_000 * loss, seven_volts(power) * power.volts.units)
 }
 
 // The largest loss that's within the limit.
 pub fn allowed_loss(power: Power) -> i128 {
+  claim every loss: i128 {
+    (loss <= result) == is_at_most_percent(loss, power, power.allowed_drop.units)
+  }
+
   seven_volts(power) * power.volts.units * power.allowed_drop.units / 7_000_000
 }
 

@@ -2,7 +2,7 @@
 import ./copper { Job, Limit }
 import ./cost { length_of }
 import ./gauge { Gauge, offered_for }
-import ./losses { Currents, Fitting, allowed_loss, trace_fittings }
+import ./losses { Currents, Fitting, allowed_loss, is_at_most_percent, loss_with, trace_fittings }
 import ./plan { BoxId, Cable, Power, Watts }
 import ./routing { Routed }
 
@@ -16,11 +16,19 @@ pub data Sizing { power: Power, gauges: List<Gauge>, is_best: Bool, drops: List<
 // In hundredths of an amp, rounded up.
 pub fn Sizing.amps(self) -> Int { (100 * @load.units).ceil_div(@power.volts.units) }
 
-pub fn Sizing.is_overloaded(self) -> Bool { @amps() > @power.fuse.units }
+pub fn Sizing.is_overloaded(self) -> Bool {
+  claim result == (100 * @load.units > @power.fuse.units * @power.volts.units)
+
+  @amps() > @power.fuse.units
+}
 
 pub fn Sizing.is_too_thin(self, cable: Size) -> Bool { @gauges[cable].largest_fuse < @power.fuse }
 
-pub fn Sizing.is_too_dim(self, drop: Drop) -> Bool { drop.loss > allowed_loss(@power) }
+pub fn Sizing.is_too_dim(self, drop: Drop) -> Bool {
+  claim result == not is_at_most_percent(drop.loss, @power, @power.allowed_drop.units)
+
+  drop.loss > allowed_loss(@power)
+}
 
 // No choice gives any fitting a lower drop than this one.
 fn thickest(cables: [Cable]) -> List<Gauge> { cables.map(cable => cable.gauge else :mm16) }
