@@ -98,6 +98,11 @@ fn run(options: Options) {
     }
   }
 
+  // Nor does it with a cable that's too thin, a fitting that's too dim or an overloaded fuse.
+  claim if succeeds {
+    any design(_) returned wiring { report.meets_its_ratings(wiring) }
+  }
+
   bytes = io.reader_or_stdin(options.plan.path()).read_all() catch e {
     fail Problem { exit: :bad_input, message: "{e}" }
   }

@@ -3,7 +3,7 @@ import unicode
 import ./circuit { Net, Place }
 import ./design { is_faithful }
 import ./fill { Core, Fill, has_core, shortage }
-import ./losses { percent_lost, volts_lost }
+import ./losses { is_at_most_percent, percent_lost, volts_lost }
 import ./plan { Cable, Cores, Plan }
 import ./sizing { Sizing }
 import ./wiring { Device, End, OpenBox, Wiring }
@@ -56,8 +56,29 @@ fn dim_lamps(plan: Plan, sizing: Sizing) -> List<Text> {
   names
 }
 
+// Whether no cable is too thin, no fitting is too dim and the fuse isn't overloaded.
+pub spec fn meets_its_ratings(wiring: Wiring) -> Bool {
+  sizing = wiring.sizing else return true
+  power = sizing.power
+  100 * sizing.load.units <= power.fuse.units * power.volts.units
+    and (every drop in sizing.drops {
+      is_at_most_percent(drop.loss, power, power.allowed_drop.units)
+    })
+    and every id in 0..wiring.plan.cables.size {
+      if wiring.fills.get(id) is some(fill) and not fill.working.is_empty() {
+        sizing.gauges.get(id) is some(gauge) and power.fuse <= gauge.largest_fuse
+      }
+    }
+}
+
 // What standard error says of each kind of flag that was raised.
 pub fn complaints(wiring: Wiring) -> List<Text> {
+  claim if result.is_empty() {
+    every id in 0..wiring.plan.cables.size { not lacks_a_core(wiring, id) }
+  }
+
+  claim if result.is_empty() { meets_its_ratings(wiring) }
+
   var found = List<Text>()
   short = short_cables(wiring)
   if not short.is_empty() { found.push("too few conductors in {short.join(", ")}") }
