@@ -120,3 +120,26 @@ for arguments in '--help' '-h' 'plan --help' 'plan' 'short' 'plan --svg /dev/std
     expect_text err 'houseboat: '
   done
 done
+
+# A corridor of $1 boxes with a fitting in each, cables with the options $2, watts of $3 and the power $4.
+corridor() {
+  boxes=$(seq -f 'b%g' -s ' ' "$1")
+  printf '%s\n' "box $boxes" 'supply in b1' 'switch s in b1' "lamp l in $boxes by s" "watts l $3" "power $4"
+  for to in $(seq 2 "$1"); do echo "cable c$to from b$((to - 1)) to b$to $2"; done
+}
+
+# The largest numbers give a loss that's beyond 64 bits, and it's still exact.
+corridor 400 'length 10000 size 0.75' 10000 '0.01 fuse 0.01 drop 0.01' > largest
+expect_exit 1 "$PROGRAM" largest --svg largest.svg
+expect_text out 'b400  37240000000000.00  372400000000000000.00  TOO DIM'
+expect_text out 'load 400000000.00 A, fuse 0.01 A: OVERLOADED'
+
+# The search works with the largest loss that can be allowed.
+corridor 30 'length 10000' 5000 '10000 fuse 16 drop 100' > longest
+expect_exit 0 timeout 20 "$PROGRAM" longest
+expect_text out 'b30  9992.50    99.93  ok'
+
+# With just one fitting, the cables are all alike and most choices tie. It gives up in good time.
+corridor 30 'length 1' 20 '12 fuse 10' | sed 's/^lamp .*/lamp l in b30 by s/' > hardest
+expect_exit 0 timeout 20 "$PROGRAM" hardest
+expect_text out 'There are too many sizes'
