@@ -1,7 +1,8 @@
 # Houseboat lighting connections
 
 `houseboat` works out the conductors between a boat's lamps, switches and junction boxes. It lists
-what each cable needs and what goes to each terminal, and draws each box opened up, as an SVG.
+what each cable needs and what goes to each terminal, and draws each box opened up, as an SVG. If
+you give it the supply's power, it also works out each lamp's voltage drop and sizes the cables.
 
     stet build -o tmp/houseboat
     tmp/houseboat examples/kingfisher.plan --svg tmp/kingfisher.svg
@@ -37,15 +38,16 @@ still works, but another might take less, or fit a cable that was flagged. That'
 or long chains of switches, or with well over a hundred boxes.
 
 If FILE is a regular file that isn't empty, `--svg FILE` replaces it only if the name as you give it
-ends in `.svg`, in capitals or not. Otherwise the command exits with 2, prints no list and leaves the
-file as it was. A new or empty file of any name, a pipe and a device can be written. Whatever its
-name, the drawing never replaces the file that the plan is read from, even as `- < FILE`, or the one
-that the list is redirected to. But a piped plan that's itself named `.svg` isn't protected, as in
-`cat boat.svg | houseboat - --svg boat.svg`, and nor is another plan that you reach by such a name.
+ends in `.svg`, in capitals or not. Otherwise the command exits with 2, prints no list and leaves
+the file as it was. A new or empty file of any name, a pipe and a device can be written. Whatever
+its name, the drawing never replaces the file that the plan is read from, even as `- < FILE`, or the
+one that the list is redirected to. But a piped plan that's itself named `.svg` isn't protected, as
+in `cat boat.svg | houseboat - --svg boat.svg`, and nor is another plan that you reach by such a
+name.
 
-It exits with 1 if a cable has too few conductors (the list and drawing are still made), with 2 for
-a mistake in the plan or the command, and with 3 if it couldn't write its output (or 141 if a pipe's
-reader went away).
+It exits with 1 if it flags a cable, a lamp or the fuse (the list and drawing are still made), with
+2 for a mistake in the plan or the command, and with 3 if it couldn't write its output (or 141 if a
+pipe's reader went away).
 
 ## Writing a plan
 
@@ -68,22 +70,93 @@ refused. Inside a comment, `#` is free.
 |-|-|
 | `box NAME...` | Junction, switch and lamp boxes. |
 | `supply in BOX [unearthed]` | `unearthed` is for a supply with no protective conductor, such as a battery. |
-| `cable NAME from BOX to BOX [cores N+E] [length METERS]` | A cable route. `3+E` is three cores and a protective one, and `3` has no protective one. Leave `cores` out to be told what to buy. |
+| `cable NAME from BOX to BOX [cores N+E] [length METERS] [size MM2]` | A cable route. `3+E` is three cores and a protective one, and `3` has no protective one. Leave `cores` out to be told what to buy. `size` needs `power`, and is for all its cores. |
 | `switch NAME in BOX` | The command chooses its kind: one-way, two-way or intermediate. |
 | `lamp NAME in BOX... by SWITCH...` | A lamp, with a fitting in each box, and the switches that work it. |
+| `power VOLTS fuse AMPS [drop PERCENT]` | Once at most. The allowed drop is 3% unless you give it. Each cable then needs a length, and each lamp its watts. |
+| `watts LAMP WATTS` | What each of the lamp's fittings takes. It needs `power`. |
 | `color ROLE COLOR` | The roles, and their colors if you don't say, are `feed` brown, `return` blue, `switched` orange, `link-a` black, `link-b` gray and `protective` green/yellow. |
+
+Meters, volts and watts are from 0.01 to 10,000, with at most two decimals. A fuse is at most 54,
+and a drop at most 100.
 
 A color is black, brown, gray, white, red, orange, yellow, green, blue, light-blue, dark-blue,
 turquoise, violet, pink or tan, or two of those for a striped wire.
 
 Makers label their switches differently, so go by the contacts in the drawing. A solid contact is
-closed as the switch is drawn, and a dashed one closes when it's flipped. The command doesn't size
-conductors or fuses, or check wiring regulations.
+closed as the switch is drawn, and a dashed one closes when it's flipped. The command doesn't choose
+a fuse, or check wiring regulations.
+
+## Voltage drop and sizes
+examples/dabchick.plan is a 12 V boat:
+
+    box panel saloon door bed bow
+
+    supply in panel unearthed
+    power 12 fuse 10
+
+    cable A from panel  to saloon length 3
+    cable B from saloon to door   length 4  cores 3 size 1.5
+    cable C from saloon to bed    length 5  cores 3 size 1.5
+    cable D from saloon to bow    length 12 cores 2 size 1
+
+    switch door in door
+    switch bed  in bed
+    switch helm in panel
+
+    lamp saloon in saloon by door bed
+    lamp tunnel in bow    by helm
+
+    watts saloon 15
+    watts tunnel 21
+
+Three sections follow its lamps, in the list and in the drawing:
+
+    Sizes
+      cable  mm2  verdict
+      A      2.5  chosen
+      B      1.5  ok
+      C      1.5  ok
+      D        1  TOO THIN
+
+    Drops
+      lamp    box     volts  percent  verdict
+      saloon  saloon   0.36     2.94  ok
+      tunnel  bow      0.84     6.96  TOO DIM
+
+    Fuse
+      load 3.00 A, fuse 10.00 A: ok
+
+A cable is `TOO THIN` if the fuse is too large for it, and the fuse is `OVERLOADED` if all the lamps
+together draw more than it takes.
+
+| Size in mm² | 0.75 | 1 | 1.5 | 2.5 | 4 | 6 | 10 | 16 |
+|-|-|-|-|-|-|-|-|-|
+| Largest fuse | 6 | 8 | 12 | 17 | 22 | 29 | 40 | 54 |
+
+Drops are worked out with every lamp on. A fitting draws watts ÷ volts amps, and a core loses
+0.0175 × meters × amps ÷ size volts, counting all the current that it carries. A fitting's drop is
+the sum along its feed, one link of each pair, its switched conductor and its return. Missing cores
+count as present. The figures are rounded up, and a value that's just at its limit is ok.
+
+A used cable with no size is given one that's at least 1.5 and takes the fuse. The sizes bring each
+fitting within the limit with the least copper, and on a tie the earlier cable is the smaller. A
+fitting that no choice could cure, like the tunnel lamp here, is flagged and left out of account.
+With more than eight cables to size, there may be too many choices to try, and a line below Sizes
+then says so. Others might take less copper, but no single cable could be a size smaller.
+
+**Routing and connections stay as they are,** even where another way would lose less.
+
+**Joints, heat and regulations aren't allowed for.** A real boat also loses volts in its joints and
+switches, a warm or bundled cable loses more and carries less, and your rules may ask for more than
+this table does.
 
 ## How sure it is
 **Checked on every run:** a wiring is inspected, and the command stops if it fails. It has to have
 the plan's own lamps and switches, a wire on each of their terminals, just the connections that the
-circuit calls for, and no loose end. That every plan gets a wiring that passes is only tested.
+circuit calls for, and no loose end. With `power`, it also stops if a current has two ways to go, or
+if the chosen sizes leave a fitting dim that any others would cure. That every plan gets a wiring
+and sizes that pass is only tested.
 
 **Proved,** for any number of lamps and switches:
 - The list and the drawing are made from one wiring, just as it passed. In any such wiring,
@@ -95,6 +168,12 @@ circuit calls for, and no loose end. That every plan gets a wiring that passes i
     supply, the earth reaches each switch and fitting.
 - The cables that are found to be short are exactly those where a wire was given a core that the
   cable lacks. If there's one, the command doesn't exit with 0.
+- Given the cores on each fitting's way, which are only tested:
+  - Its drop is the exact sum for every lamp on, and is never more with any of them off. The volts
+    and percent are that drop rounded up, and it's found too dim exactly if it's over the limit.
+  - A size that you gave is kept. A chosen one is at least 1.5, and isn't too thin for the fuse.
+- If the sizes, drops and load that were worked out have a used cable too thin, a fitting too dim or
+  the fuse overloaded, the command doesn't exit with 0.
 - No other wire is given the protective conductor's color, and no other choice among the known
   colors is refused.
 - The only file that's saved is the one given to `--svg`. Unless its name ends in `.svg`, it was
@@ -109,6 +188,12 @@ another program that fills the file between that look and the save.
 - *Reading the plan, putting each device and cable in its boxes, and the printed list.* A simulated
   electrician wires random boats from just the plan's text and the list, with his own table of
   contacts. He checks each flag, color and label and the exit code, and tries the switches.
+- *Each current's way, the table of sizes, and the printed Sizes, Drops and Fuse.* He also follows
+  each lit fitting's current through his wires, with the switches in several positions, and does the
+  sums.
+- *That the sizes take the least copper.* They're compared with every other choice, for whole boats
+  with up to five cables to size, and for the search alone with up to eleven and fewer sizes on
+  offer. Where it's cut short, no cable may be a size too large.
 - *The drawing.* A script follows each wire by its coordinates and compares it with the list. It
   then builds the circuit from the drawn wires and contacts, sees that the lamps are off as drawn,
   and tries the switches. It needs python3.
@@ -123,4 +208,5 @@ another program that fills the file between that look and the save.
   in the tests.
 
 A boat of 30 boxes takes about 0.1 s, or 0.2 s with rings and tight cables. Long chains of switches
-and cables that are too small make that 1.5 s, and up to half a minute for 120 to 300 boxes.
+and cables that are too small make that 1.5 s, and up to half a minute for 120 to 300 boxes. Sizing
+adds up to about half a second for 30 boxes, and 13 s for 300 boxes with 6,000 fittings.

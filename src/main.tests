@@ -101,6 +101,16 @@ test "the example works when it's wired from the printed list" with scenarios {
   with_tool(() => bench.wire_and_try(kingfisher, run_command("-", input: kingfisher)))
 }
 
+const dabchick: Str = embed "../examples/dabchick.plan"
+
+test "the 12 V example measures as its list says" with scenarios {
+  with_tool(() => {
+    ran = run_command("-", input: dabchick)
+    meter.wire_and_measure(dabchick, ran)
+    expect ran.stderr == "houseboat: too thin for the fuse: D; too dim: tunnel\n"
+  })
+}
+
 // Any two of its boxes have a cable between them.
 fn cobweb(boxes: Int) -> Text {
   var plan = "supply in b0\nswitch s in b1\nswitch t in b2\nlamp hall in b3 by s t\n"
