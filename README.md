@@ -168,7 +168,7 @@ and sizes that pass is only tested.
     supply, the earth reaches each switch and fitting.
 - The cables that are found to be short are exactly those where a wire was given a core that the
   cable lacks. If there's one, the command doesn't exit with 0.
-- Given the cores on each fitting's way, which are only tested:
+- Given each fitting's watts and the cores on its way, whose finding is only tested:
   - Its drop is the exact sum for every lamp on, and is never more with any of them off. The volts
     and percent are that drop rounded up, and it's found too dim exactly if it's over the limit.
   - A size that you gave is kept. A chosen one is at least 1.5, and isn't too thin for the fuse.
