@@ -1,7 +1,9 @@
 # Notes
 
 ## Open questions about the spec
-None.
+- Should `double return` ever take a protective core? On an unearthed supply nothing is connected to
+  one, so it's idle by the ticket's words. But rule 3 says that it's never borrowed, so only a
+  numbered core is taken, and a `2+E` cable that needs 2 keeps its single return.
 
 ## Rules that must always hold
 1. Flipping any switch of a lamp changes that lamp and no other, however the other switches stand.
@@ -22,6 +24,8 @@ None.
     would cure.
 12. Unless the list says that there are too many sizes to try, no other such choice takes less
     copper. Even then, no single chosen cable could be a size smaller.
+13. A second return is joined to the first at both ends of its cable.
+14. With the same sizes, doubling the return never makes a fitting lose more.
 
 ## Other rules
 - Routing looks first for the fewest missing conductors, and then for the least wire. Both are
@@ -31,7 +35,7 @@ None.
   thin, and doesn't count among the cables to size.
 - A size goes by its value, so `size 1.50` is 1.5. A size that I give is never changed.
 - Copper counts all the conductors that a cable needs, protective and missing ones too, but not its
-  spare cores.
+  spare cores or a second return.
 - Drops are listed in the order of the `lamp` lines, and of the boxes on each. A fitting that no
   choice could cure is still flagged, and its current still counts in the other fittings' drops.
 - Standard error has one line for all the flags, and names a dim lamp once, however many of its
@@ -46,7 +50,10 @@ None.
   come back by another. The feed, the return, the switched conductor and each pair of links take
   their own best ways.
 - A lamp's switches are chained in the order that routes best, or as listed if none is better.
-- Lamps share one feed and one return in a cable. Switches break the feed, and never the return.
+- Lamps share one feed and one return in a cable, and its second return if it has one. Switches
+  break the feed, and never the return.
+- `double return` goes cable by cable, whether or not a lamp is dim. A cable that's `TOO THIN` is
+  doubled too, and is still flagged.
 - On an earthed supply, each cable that's used has a protective conductor, and so does each lamp and
   switch. A cable with no protective core is flagged if it's used, even if it has cores to spare.
 - A cable that isn't needed is listed as "not used", and isn't drawn in its boxes. Nor are spare
