@@ -84,6 +84,7 @@ pub fn written(plan: Plan) -> Text {
     text.add("power {power.volts} fuse {power.fuse} drop {power.allowed_drop}\n")
   }
 
+  if plan.doubles_return { text.add("double return\n") }
   for cable in plan.cables {
     text.add("cable {cable.name} from {boxes[cable.from]} to {boxes[cable.to]}")
     if cable.cores is some(cores) { text.add(" cores {cores.label()}") }

@@ -161,6 +161,24 @@ test "power needs each cable's length, and watts need power" with scenarios {
   })
 }
 
+test "only the return can be doubled, and only once" with scenarios {
+  plan = """
+    box a b
+    supply in a
+    double return
+    cable A from a to b cores 3+E
+    switch s in a
+    lamp l in b by s
+
+    """
+  with_tool(() => {
+    expect run_command("-", input: "{plan}double return\n")
+      == refusal("line 7: the plan already doubles the return")
+    expect run_command("-", input: plan.replace("return", "feed"))
+      == refusal("line 3: expected: double return")
+  })
+}
+
 const tunnel = """
   box panel bow
   supply in panel unearthed

@@ -56,6 +56,7 @@ pub data Plan {
   cables: List<Cable>,
   lamps: List<Lamp>,
   power: Power? = none,
+  doubles_return: Bool = false,
 }
 
 // The boxes as nodes, and the cables as edges, each under its position in the plan.

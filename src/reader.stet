@@ -19,6 +19,7 @@ table Keyword | form: Str {
   lamp        | "lamp NAME in BOX... by SWITCH..."
   power       | "power VOLTS fuse AMPS [drop PERCENT]"
   watts       | "watts LAMP WATTS"
+  double      | "double return"
 }
 
 // A line of the plan, with the words that follow its keyword.
@@ -103,6 +104,7 @@ pub fn read(text: Str) -> Plan {
     cables,
     lamps: read_lamps(lines, site, power),
     power,
+    doubles_return: read_doubling(lines),
   }
 }
 
@@ -153,6 +155,14 @@ fn parse_voltage(word: Str) -> Voltage? { Voltage.of(try Volts.read(word)) }
 fn parse_fuse(word: Str) -> Fuse? { Fuse.of(try Amps.read(word)) }
 
 fn parse_drop(word: Str) -> AllowedDrop? { AllowedDrop.of(try Percent.read(word)) }
+
+fn read_doubling(lines: [Line]) -> Bool {
+  doubles = lines.filter(line => line.keyword == :double)
+  line = doubles.first() else return false
+  if line.words is not ["return"] { fail line.malformed() }
+  if doubles.get(1) is some(second) { fail second.mistake("the plan already doubles the return") }
+  true
+}
 
 fn read_colors(lines: [Line]) -> Colors {
   var chosen = Map<Role, Insulation>(), line_of = Map<Role, Int>()

@@ -35,6 +35,9 @@ test "any boat reads back as it was written" (seed: u32) {
 
   powered = boats.with_power(plan, seed)
   expect read(boats.written(powered)) == powered
+
+  doubled = Plan { ..each(plan, powered), doubles_return: true }
+  expect read(boats.written(doubled)) == doubled
 }
 
 test "a name can be used before its line, in a file from any editor" {
@@ -68,6 +71,7 @@ test "a role takes one color, which has to be known" {
 
 const cable_form = "expected: cable NAME from BOX to BOX [cores N+E] [length METERS] [size MM2]"
 const lamp_form = "expected: lamp NAME in BOX... by SWITCH..."
+const double_form = "expected: double return"
 const cores_form = "write cores as 2+E, or as 2 if none of them is protective"
 const length_form = "a length is from 0.01 to 10000 meters, as in 2.5"
 
@@ -102,6 +106,10 @@ test "a mistake is reported with its line" {
     ("lamp porch in door", lamp_form),
     ("lamp porch in door by", lamp_form),
     ("lamp porch in by entry", lamp_form),
+    ("double", double_form),
+    ("double feed", double_form),
+    ("double return twice", double_form),
+    ("double feed\ndouble return", double_form),
   )
   expect read("{hall}\n{line}") fails Mistake { line: 7, message }
 }
