@@ -12,6 +12,7 @@ pub data Boat {
   supply_box: Text = "",
   is_earthed: Bool = true,
   has_power: Bool = false,
+  doubles_return: Bool = false,
   colors: Map<Text, Text>,
   cables: List<Cable> = [],
   box_of_switch: Map<Text, Text> = Map(),
@@ -44,6 +45,7 @@ pub fn read_boat(plan: Str) -> Boat {
         boat.cables.push(Cable { name, from, to, cores })
       }
       ["power" | "watts", ..] => boat.has_power = true
+      ["double", "return"] => boat.doubles_return = true
       ["switch", name, "in", box] => boat.box_of_switch[name] = box
       ["lamp", name, "in", ..] => {
         by_at = words.find("by") else panic("a lamp has switches")
@@ -150,14 +152,26 @@ fn lacking(cable: Cable, needs: [Text]) -> List<Text> {
   needs.filter(core => not cores_of(size).has(core))
 }
 
-fn verdict(cable: Cable, needs: [Text]) -> Text {
+// The cores that should be a cable's return and its second return, or none if it's to be left
+// alone. The protective core is never borrowed, even where it's idle.
+fn doubled_pair(boat: Boat, listing: Listing, at: Int) -> (Text, Text)? {
+  (cable, needs) = (boat.cables[at], listing.needs(at))
+  if not boat.doubles_return or not lacking(cable, needs).is_empty() { return none }
+  returns = listing.joints.filter(joint => joint.job == "return").flat_map(joint => joint.ends)
+  first = try needs.first_where(core => returns.has(cable.ends(core)[0]))
+  second = try cores_of(try cable.cores).first_where(core => core != "E" and not needs.has(core))
+  (first, second)
+}
+
+fn verdict(cable: Cable, needs: [Text], is_doubled: Bool) -> Text {
   if needs.is_empty() { return "not used" }
   size = cable.cores else return "to be chosen"
   lacks = lacking(cable, needs)
-  spare = cores_of(size).count(core => core != "E" and not needs.has(core))
+  spare = cores_of(size).count(core => core != "E" and not needs.has(core)) - Int(is_doubled)
+  ok = if is_doubled { "ok, return doubled" } else { "ok" }
   working = lacks.count(core => core != "E")
   match (working, lacks.has("E")) {
-    (0, false) => if spare == 0 { "ok" } else { "ok, {spare} spare" }
+    (0, false) => if spare == 0 { ok } else { "{ok}, {spare} spare" }
     (0, true) => "TOO FEW: lacks a protective core"
     (_, false) => "TOO FEW: lacks {working.with_noun("core", "cores")}"
     (_, true) => "TOO FEW: lacks {working.with_noun("core", "cores")} and a protective core"
@@ -174,7 +188,7 @@ pub fn check_flags(boat: Boat, listing: Listing, ran: CommandResult, take others
     [name, from, to, count, _, has, said] = listing.cable_rows[at] else panic("it has 7 columns")
     expect name == cable.name and from == cable.from and to == cable.to
     expect count == "{needs.size}" and has == (cable.cores else "-")
-    expect said == verdict(cable, needs)
+    expect said == verdict(cable, needs, doubled_pair(boat, listing, at) is not none)
     expect needs.has("E") == (boat.is_earthed and not needs.is_empty())
     for core in lacking(cable, needs) {
       missing.extend(cable.ends(core))
@@ -236,7 +250,8 @@ fn terminals(boat: Boat, listing: Listing) -> Set<End> {
 // For each end, the others that a joint or a core connects it to.
 pub type Wires = Map<End, List<End>>
 
-// Each terminal and each end of each needed core is in one joint, and nothing else is in any.
+// Each terminal and each end of each needed core or second return is in one joint, and nothing else
+// is in any. A second return comes straight after the first, in both of its boxes.
 pub fn install(boat: Boat, listing: Listing) -> Wires {
   var wires = Wires()
   devices = terminals(boat, listing)
@@ -254,11 +269,17 @@ pub fn install(boat: Boat, listing: Listing) -> Wires {
     }
   }
 
-  cores = List
-    .filled_by(boat.cables.size, at => {
-      listing.needs(at).map(core => boat.cables[at].ends(core))
-    })
-    .flat_map(cable => cable)
+  var cores = List<List<End>>()
+  for at, cable in boat.cables {
+    cores.extend(listing.needs(at).map(core => cable.ends(core)))
+    (first, second) = doubled_pair(boat, listing, at) else continue
+    cores.push(cable.ends(second))
+    for side, end in cable.ends(first) {
+      joined = wires[end]
+      expect joined.find(cable.ends(second)[side]) == joined.find(end).map(place => place + 1)
+    }
+  }
+
   expect Set.of(wires.keys()) == devices.union(Set.of(cores.flat_map(ends => ends)))
   for ends in cores {
     for end in ends { wires[end].extend(ends) }

@@ -12,8 +12,12 @@ pub fn Core.label(self) -> Text {
   }
 }
 
-// `working` has the net of each working core in turn.
-pub type Fill { pub readonly working: List<Net> = [], pub readonly has_protective: Bool = false }
+// `working` has the net of each working core in turn, which includes any second return.
+pub type Fill {
+  pub readonly working: List<Net> = [],
+  pub readonly has_protective: Bool = false,
+  pub readonly has_second_return: Bool = false,
+}
   claim not @working.has(:protective)
 
 pub fn Fill.new() -> Fill { Fill {} }
@@ -32,6 +36,14 @@ pub fn Fill.add(edit self, net: Net) {
     @working.push(net)
     prove @net_in(:working(@working.size - 1)) == net
   }
+}
+
+// Gives the return the first idle working core too, if there's one and the cable lacks nothing.
+pub fn Fill.double_return(edit self, cable: Cores) {
+  if @has_second_return or not @working.has(:supply_return) { return }
+  if @is_too_much_for(cable) or @working.size == cable.working { return }
+  @add(:supply_return)
+  @has_second_return = true
 }
 
 pub fn Fill.net_in(self, core: Core) -> Net? {
@@ -58,8 +70,14 @@ pub fn Fill.cores_in_use(self) -> List<Core> {
   cores
 }
 
-pub fn Fill.needs(self) -> Cores {
+// The cores that are connected.
+pub fn Fill.takes(self) -> Cores {
   Cores { working: @working.size, has_protective: @has_protective }
+}
+
+// The cores that the circuit can't do without.
+pub fn Fill.needs(self) -> Cores {
+  Cores { working: @working.size - Int(@has_second_return), has_protective: @has_protective }
 }
 
 pub fn has_core(cable: Cores, core: Core) -> Bool {
@@ -88,5 +106,5 @@ pub fn Fill.is_too_much_for(self, cable: Cores) -> Bool {
 
   prove (@net_in(:protective) is not none) == @has_protective
   prove (@net_in(:working(cable.working)) is not none) == (@working.size > cable.working)
-  shortage(@needs(), cable).count() > 0
+  shortage(@takes(), cable).count() > 0
 }

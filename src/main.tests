@@ -91,7 +91,9 @@ test "a missing core is marked in both its boxes, and E stays protective" with s
 }
 
 test "a boat that's wired from the printed list works as planned" (seed: u32) with scenarios {
-  plan = boats.written(boats.random_boat(seed, max_lamps: 3, max_switches: 6))
+  var boat = boats.random_boat(seed, max_lamps: 3, max_switches: 6)
+  boat.doubles_return = each(false, true)
+  plan = boats.written(boat)
   with_tool(() => bench.wire_and_try(plan, run_command("-", input: plan)))
 }
 
@@ -599,6 +601,52 @@ test "a load that's only just over the fuse is rounded up, and flagged" with sce
     ran = run_command("-", input: tunnel.replace("24", "24.01").replace("length 9", "length 1"))
     expect ran.stdout.contains("\nFuse\n  load 2.01 A, fuse 2.00 A: OVERLOADED\n\nBox panel")
     expect ran.exit_code == 1 and ran.stderr == "houseboat: the fuse is overloaded\n"
+  })
+}
+
+test "an idle core doubles the return, in just the cables that carry it" with scenarios {
+  plan = """
+    box panel ceiling door
+    supply in panel
+    cable A from panel to ceiling cores 4+E
+    cable B from ceiling to door cores 3+E
+    switch s in door
+    lamp cabin in ceiling by s
+    double return
+    """
+  expected = """
+    Cables
+      cable  from     to       conductors  needs  has  verdict
+      A      panel    ceiling           3  2+E    4+E  ok, return doubled, 1 spare
+      B      ceiling  door              3  2+E    3+E  ok, 1 spare
+
+    Lamps
+      cabin  feed > s (one-way) > lamp in ceiling
+
+    Box panel
+      direct  feed        brown         A:1, supply:L
+      X1      return      blue          A:2, A:3, supply:N
+      direct  protective  green/yellow  A:E, supply:E
+
+    Box ceiling
+      direct  cabin switched  orange        B:2, lamp cabin:L
+      X1      return          blue          A:2, A:3, lamp cabin:N
+      X2      protective      green/yellow  A:E, B:E, lamp cabin:E
+      X3      feed            brown         A:1, B:1
+
+    Box door
+      direct  feed            brown         B:1, switch s:C
+      direct  cabin switched  orange        B:2, switch s:L1
+      direct  protective      green/yellow  B:E, switch s:E
+
+    """
+  expect_list(plan, expected)
+}
+
+test "an idle protective core never doubles the return" with scenarios {
+  plan = tunnel.replace("cores 2", "cores 2+E")
+  with_tool(() => {
+    expect run_command("-", input: "{plan}\ndouble return") == run_command("-", input: plan)
   })
 }
 

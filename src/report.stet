@@ -104,8 +104,9 @@ fn verdict(cable: Cable, fill: Fill) -> Text {
   if needs.count() == 0 { return "not used" }
   cores = cable.cores else return "to be chosen"
   if is_short(cable, fill) { return describe_shortage(shortage(needs, cores)) }
-  spare = cores.working - needs.working
-  if spare == 0 { "ok" } else { "ok, {spare} spare" }
+  doubled = if fill.has_second_return { ", return doubled" } else { "" }
+  spare = cores.working - fill.takes().working
+  if spare == 0 { "ok{doubled}" } else { "ok{doubled}, {spare} spare" }
 }
 
 pub type RowKind = heading | plain | flagged

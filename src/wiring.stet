@@ -145,7 +145,15 @@ fn Wiring.open_box(self, parts: [Part]) -> OpenBox {
   }
 }
 
+// A cable that's still to be chosen has no idle core.
+fn double_returns(edit routed: Routed) {
+  for id, edit fill in routed.fills {
+    if routed.plan.cables[id].cores is some(cores) { fill.double_return(cores) }
+  }
+}
+
 pub fn connect(take routed: Routed) -> Wiring {
+  if routed.plan.doubles_return { double_returns(edit routed) }
   sizing = routed.plan.power.map(power => size_cables(routed, power))
   var wiring = Wiring {
     plan: routed.plan,

@@ -1,3 +1,4 @@
+import ./boats
 import ./reader
 import ./routing
 
@@ -28,4 +29,15 @@ test "a ceiling box passes the feed on, and takes the lamp's wires straight to i
 test "a box with nothing in it has no joints" {
   wiring = connect(routing.route(reader.read("{hall}\nbox spare\ncable C from door to spare")))
   expect wiring.boxes[3] == OpenBox { left: [], right: [], joints: [] }
+}
+
+test "doubling changes no route, no order of switches and no other core" (seed: u32) {
+  plan = boats.random_boat(seed, max_lamps: 3, max_switches: 4)
+  single = connect(routing.route(plan))
+  doubled = connect(routing.route(Plan { ..plan, doubles_return: true }))
+  expect doubled.plan.lamps == single.plan.lamps
+  for id, fill in single.fills {
+    expect doubled.fills[id].needs() == fill.needs()
+    expect doubled.fills[id].working[..fill.working.size] == fill.working[..]
+  }
 }

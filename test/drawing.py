@@ -273,5 +273,6 @@ for seed in range(100):
     plan = random_plan(random.Random(seed), boxes=1 + seed % 10, lamps=1 + seed % 4, max_switches=4)
     check(plan)
     check(with_power(random.Random(seed), plan))
+    check(f"double return\n{with_power(random.Random(seed), plan) if seed % 3 else plan}")
 check(random_plan(random.Random(0), boxes=150, lamps=50, max_switches=7))
 check(with_power(random.Random(0), random_plan(random.Random(0), boxes=60, lamps=20, max_switches=3)))
