@@ -1,13 +1,20 @@
 // The voltage that each fitting loses on its current's way, with every lamp on.
 //
 // A loss is a whole number, so that it's exact: the sum over the cores of centimeters × hundredths
-// of a watt × Gauge.resistance.
+// of a watt × Gauge.resistance × Conductor.halves.
+import ./fill { Fill }
 import ./gauge { Gauge }
 import ./legs { Bundle, Run }
 import ./plan { BoxId, Length, Plan, Power, Wattage }
 
-// A core of a cable. A pair of links counts as one, since current takes just one of the two.
-pub data Conductor { cable: Size, length: Length, bundle: Bundle }
+// A core of a cable. A pair of links counts as one, since current takes just one of the two. So
+// does a return that `is_doubled`, whose two cores share the current equally.
+pub data Conductor { cable: Size, length: Length, bundle: Bundle, is_doubled: Bool }
+
+// How many halves of the current pass through one core.
+fn Conductor.halves(self) -> Int {
+  if @is_doubled { 1 } else { 2 }
+}
 
 // `way` has each core that the fitting's current passes through.
 pub data Fitting { lamp: Size, box: BoxId, watts: Wattage, way: List<Conductor> }
@@ -31,7 +38,8 @@ pub spec fn watts_through(fittings: [Fitting], off: [Size], core: Conductor) -> 
 
 pub spec fn core_loss(fittings: [Fitting], off: [Size], gauges: [Gauge], core: Conductor) -> Int {
   gauge = gauges.get(core.cable) else return 0
-  core.length.units * watts_through(fittings, off, core) * gauge.resistance()
+  half = core.length.units * watts_through(fittings, off, core) * gauge.resistance()
+  if core.is_doubled { half } else { 2 * half }
 }
 
 pub spec fn loss_with(fittings: [Fitting], off: [Size], gauges: [Gauge], fitting: Fitting) -> Int {
@@ -71,7 +79,9 @@ pub fn Currents.new(take fittings: List<Fitting>) -> Currents {
 }
 
 // What a core loses for each unit of its resistance.
-pub fn Currents.burden(self, core: Conductor) -> i128 { i128(core.length.units) * @watts[core] }
+pub fn Currents.burden(self, core: Conductor) -> i128 {
+  i128(core.length.units) * @watts[core] * core.halves()
+}
 
 // `gauges` has an item for each cable.
 pub fn Currents.loss(self, fitting: Fitting, gauges: [Gauge]) -> i128 {
@@ -82,18 +92,18 @@ pub fn Currents.loss(self, fitting: Fitting, gauges: [Gauge]) -> i128 {
   total
 }
 
-// The volts that are lost are 0.0175 × loss ÷ (24,000 × the supply's hundredths of a volt).
+// The volts that are lost are 0.0175 × loss ÷ (48,000 × the supply's hundredths of a volt).
 pub spec fn is_at_most_volts(loss: Int, power: Power, hundredths: Int) -> Bool {
-  175 * loss * 100 <= hundredths * 10_000 * 24_000 * power.volts.units
+  175 * loss * 100 <= hundredths * 10_000 * 48_000 * power.volts.units
 }
 
 pub spec fn is_at_most_percent(loss: Int, power: Power, hundredths: Int) -> Bool {
-  175 * loss * 1_000_000 <= hundredths * 10_000 * 24_000 * power.volts.units * power.volts.units
+  175 * loss * 1_000_000 <= hundredths * 10_000 * 48_000 * power.volts.units * power.volts.units
 }
 
-// The loss that's one volt, which is 24,000 ÷ 0.0175 for each hundredth of a volt of the supply.
+// The loss that's one volt, which is 48,000 ÷ 0.0175 for each hundredth of a volt of the supply.
 // It's multiplied by 7 to keep it whole.
-fn seven_volts(power: Power) -> i128 { 9_600_000 * i128(power.volts.units) }
+fn seven_volts(power: Power) -> i128 { 19_200_000 * i128(power.volts.units) }
 
 fn divide_up(dividend: i128, divisor: i128) -> i128 { (dividend + divisor - 1) / divisor }
 
@@ -125,7 +135,7 @@ pub fn allowed_loss(power: Power) -> i128 {
 }
 
 // Each fitting of a plan that has power, in the plan's order.
-pub fn trace_fittings(plan: Plan, runs: [Run]) -> List<Fitting> {
+pub fn trace_fittings(plan: Plan, runs: [Run], fills: [Fill]) -> List<Fitting> {
   if has_loop(plan, runs) {
     panic("a current has two ways to go, so its drop isn't a sum")
   }
@@ -138,7 +148,7 @@ pub fn trace_fittings(plan: Plan, runs: [Run]) -> List<Fitting> {
       var way = List<Conductor>()
       for run in runs_by_lamp[id] {
         if run.leg.bundle is :feed | :links(_, _) or run.leg.to == box {
-          way.extend(cores_of(plan, run))
+          way.extend(cores_of(plan, run, fills))
         }
       }
 
@@ -149,10 +159,11 @@ pub fn trace_fittings(plan: Plan, runs: [Run]) -> List<Fitting> {
   fittings
 }
 
-fn cores_of(plan: Plan, run: Run) -> List<Conductor> {
+fn cores_of(plan: Plan, run: Run, fills: [Fill]) -> List<Conductor> {
   run.cables.map(cable => {
     length = plan.cables[cable].length else panic("with power, each cable has a length")
-    Conductor { cable, length, bundle: run.leg.bundle }
+    is_doubled = run.leg.bundle == :supply_return and fills[cable].has_second_return
+    Conductor { cable, length, bundle: run.leg.bundle, is_doubled }
   })
 }
 

@@ -82,7 +82,19 @@ fn cores_between(boat: Boat, wires: Wires, from: End, to: End) -> List<(Int, Tex
   try found.get(to)
 }
 
-// A lit fitting. For each core on its way, `loads` has the cable, and the watts that it carries.
+// The cores of a cable that are joined to this one at both ends, and this one too. They share its
+// current equally.
+fn side_by_side(boat: Boat, wires: Wires, cable: Int, core: Str) -> List<Text> {
+  route = boat.cables[cable]
+  [near, far] = [route.from, route.to].map(box => {
+    Set.of(wires[End { box, name: core }].filter(end => end.box == box).map(end => end.name))
+  }) else panic("a cable has two ends")
+
+  near.intersection(far).keys().filter(name => name.starts_with("{route.name}:")).sorted()
+}
+
+// A lit fitting. For each core on its way, `loads` has the cable, and twice the watts that the core
+// carries, which is a whole number even if it shares them.
 data Reading { lamp: Text, box: Text, loads: List<(Int, Int)> }
 
 fn take_readings(boat: Boat, ratings: Ratings, wires: Wires) -> List<Reading> {
@@ -92,7 +104,13 @@ fn take_readings(boat: Boat, ratings: Ratings, wires: Wires) -> List<Reading> {
       out = cores_between(boat, wires, boat.supply("L"), lamp.fitting(box, "L")) else continue
       back = cores_between(boat, wires, lamp.fitting(box, "N"), boat.supply("N"))
         else panic("a fitting has a return")
-      for (_, core) in out + back { watts.get_or_insert(core, 0) += ratings.watts[lamp.name] }
+      for (cable, core) in out + back {
+        sharers = side_by_side(boat, wires, cable, core)
+        for sharer in sharers {
+          watts.get_or_insert(sharer, 0) += 2 * ratings.watts[lamp.name] / sharers.size
+        }
+      }
+
       ways.push((lamp.name, box, out + back))
     }
   }
@@ -105,7 +123,7 @@ fn take_readings(boat: Boat, ratings: Ratings, wires: Wires) -> List<Reading> {
 // Every area divides this, so a drop is a whole number of parts of a volt.
 const common_area = 120_000
 
-fn Ratings.parts_per_volt(self) -> Int { 10_000 * @volts * common_area }
+fn Ratings.parts_per_volt(self) -> Int { 2 * 10_000 * @volts * common_area }
 
 // 0.0175 × meters × watts ÷ volts ÷ size, for each core.
 fn Ratings.drop(self, reading: Reading, fitted: [Stock]) -> Int {

@@ -48,6 +48,8 @@ fn limit_of(
     if cables[core.cable].gauge is some(given) { room -= burden * given.resistance() }
   }
 
+  // With nothing doubled, a loss is even. An odd unit of room would only sway the search's ties.
+  if not fitting.way.any(core => core.is_doubled) { room -= room % 2 }
   Limit { burdens: open.map(id => burdens[id]), room }
 }
 
@@ -124,7 +126,7 @@ fn choose_gauges(routed: Routed, currents: Currents, power: Power) -> (List<Gaug
 }
 
 pub fn size_cables(routed: Routed, power: Power) -> Sizing {
-  spec fittings = trace_fittings(routed.plan, routed.runs)
+  spec fittings = trace_fittings(routed.plan, routed.runs, routed.fills)
   claim result.power == power and result.load == fittings.sum(fitting => fitting.watts)
   claim result.drops.size == fittings.size and every at, drop in result.drops {
     drop.lamp == fittings[at].lamp
@@ -139,7 +141,7 @@ pub fn size_cables(routed: Routed, power: Power) -> Sizing {
     }
   }
 
-  currents = Currents(trace_fittings(routed.plan, routed.runs))
+  currents = Currents(trace_fittings(routed.plan, routed.runs, routed.fills))
   (gauges, is_best) = choose_gauges(routed, currents, power)
   var drops = List<Drop>()
   for fitting in currents.fittings {

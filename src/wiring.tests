@@ -41,3 +41,13 @@ test "doubling changes no route, no order of switches and no other core" (seed: 
     expect doubled.fills[id].working[..fill.working.size] == fill.working[..]
   }
 }
+
+test "with the same sizes, doubling makes no fitting lose more" (seed: u32) {
+  boat = boats.random_boat(seed, max_lamps: 3, max_switches: 4)
+  plan = boats.with_power(boat, seed, share_sized: 1.0)
+  single = connect(routing.route(plan)).sizing else panic("it has power")
+  doubled =
+    connect(routing.route(Plan { ..plan, doubles_return: true })).sizing else panic("it has power")
+  expect doubled.gauges == single.gauges and doubled.drops.size == single.drops.size
+  for at, drop in doubled.drops { expect drop.loss <= single.drops[at].loss }
+}
