@@ -1,7 +1,8 @@
 // Works out a plan's wiring, and inspects it before anyone sees it.
 import graph
 import ./circuit { Net, Pin, Place }
-import ./plan { Plan }
+import ./fill { Core }
+import ./plan { BoxId, Plan }
 import ./routing
 import ./untangle { untangle }
 import ./wiring { Device, End, Joint, OpenBox, Part, Wiring, connect }
@@ -9,6 +10,7 @@ import ./wiring { Device, End, Joint, OpenBox, Part, Wiring, connect }
 pub fn design(plan: Plan) -> Wiring {
   claim is_same_boat(plan, result.plan) and is_sound(result)
   claim is_faithful(result)
+  claim joins_second_returns(result)
 
   var wiring = connect(routing.route(plan))
   wiring.boxes = wiring.boxes.map(box => untangle(wiring, box))
@@ -99,11 +101,39 @@ pub fn has_pin(plan: Plan, device: Device, pin: Pin) -> Bool {
   device.net_at(pin) is not none and (pin != :earth or plan.supply.is_earthed)
 }
 
+// Any two cores of a cable that carry the return are in one joint, in each of its two boxes.
+spec fn joins_second_returns(wiring: Wiring) -> Bool {
+  every id in 0..wiring.plan.cables.size { joins_returns_of(wiring, id) }
+}
+
+spec fn joins_returns_of(wiring: Wiring, id: Size) -> Bool {
+  cable = wiring.plan.cables.get(id) else return false
+  every first: Core {
+    every second: Core {
+      if wiring.net_at(:core(id, first)) == :supply_return
+          and wiring.net_at(:core(id, second)) == :supply_return {
+        are_joined(wiring, cable.from, :core(id, first), :core(id, second))
+          and are_joined(wiring, cable.to, :core(id, first), :core(id, second))
+      }
+    }
+  }
+}
+
+spec fn are_joined(wiring: Wiring, id: BoxId, a: End, b: End) -> Bool {
+  wiring.boxes.get(id) is some(box)
+    and any joint in box.joints { joint.ends.has(a) and joint.ends.has(b) }
+}
+
 fn is_sound(wiring: Wiring) -> Bool {
   claim if result { is_faithful(wiring) }
+  claim if result { joins_second_returns(wiring) }
 
   for id, parts in wiring.parts_by_box() {
     if not is_box_sound(wiring, wiring.boxes[id], parts) { return false }
+  }
+
+  for id in 0..wiring.plan.cables.size {
+    if not are_returns_joined(wiring, id) { return false }
   }
 
   joints = wiring.boxes.flat_map(box => box.joints)
@@ -118,6 +148,16 @@ fn is_box_sound(wiring: Wiring, box: OpenBox, parts: [Part]) -> Bool {
   has_each_once(box.left + box.right, parts)
     and has_each_once(box.joints.flat_map(joint => joint.ends), ends)
     and box.joints.all(joint => joint.ends.size >= 2)
+}
+
+fn are_returns_joined(wiring: Wiring, id: Size) -> Bool {
+  claim if result { joins_returns_of(wiring, id) }
+
+  (cable, fill) = (wiring.plan.cables[id], wiring.fills[id])
+  returns = fill.cores_in_use().filter(core => fill.net_in(core) == :supply_return)
+  returns.is_empty() or [cable.from, cable.to].all(box => {
+    wiring.boxes[box].joints.any(joint => returns.all(core => joint.ends.has(:core(id, core))))
+  })
 }
 
 fn has_each_once<T: Key + Copy + Owned>(items: [T], expected: [T]) -> Bool {

@@ -123,6 +123,27 @@ test "the inspection rejects a terminal that has no wire" {
   expect not is_each_terminal_wired(wiring.plan, joints)
 }
 
+test "the inspection rejects a second return that's parted from the first at either end" {
+  var wiring = design(reader.read("""
+    box panel saloon
+    supply in panel
+    double return
+    cable A from panel to saloon cores 4+E
+    switch s in panel
+    switch t in saloon
+    lamp hall in panel saloon by s
+    lamp desk in saloon by t
+    """))
+  edit joints = wiring.boxes[each(0, 1)].joints
+  at = joints.find_where(joint => joint.net == :supply_return) else panic("it has a return")
+  [first, second, one, other] = copy joints[at].ends else panic("it has two cores and two pins")
+
+  // Each core still has a terminal, and the return is still in one piece through the other box.
+  joints[at].ends = [first, one]
+  joints.push(Joint { net: :supply_return, ends: [second, other] })
+  expect not is_sound(wiring)
+}
+
 test "the inspection lets routing reorder a lamp's switches, but not lose, repeat or move one" {
   var listed = hall().plan
   listed.lamps[0].switches.push(Switch { name: "exit", box: 0 })
