@@ -19,6 +19,7 @@ pub type Fill {
   pub readonly has_second_return: Bool = false,
 }
   claim not @working.has(:protective)
+  claim if @has_second_return { @working.size >= 2 }
 
 pub fn Fill.new() -> Fill { Fill {} }
 
@@ -40,6 +41,19 @@ pub fn Fill.add(edit self, net: Net) {
 
 // Gives the return the first idle working core too, if there's one and the cable lacks nothing.
 pub fn Fill.double_return(edit self, cable: Cores) {
+  spec before = old self
+  spec gets_one = not before.has_second_return
+    and before.working.has(:supply_return)
+    and before.working.size < cable.working
+    and (cable.has_protective or not before.has_protective)
+  claim @working == if gets_one { before.working + [Net.supply_return] } else { before.working }
+  claim @has_second_return == (gets_one or before.has_second_return)
+
+  // It raises no flag, hides none, and leaves the protective core alone.
+  claim @is_too_much_for(cable) == before.is_too_much_for(cable)
+  claim @needs() == before.needs()
+  claim @net_in(:protective) == before.net_in(:protective)
+
   if @has_second_return or not @working.has(:supply_return) { return }
   if @is_too_much_for(cable) or @working.size == cable.working { return }
   @add(:supply_return)

@@ -67,6 +67,46 @@ pub proof fn thicker_never_adds_loss(
   claim loss_with(fittings, [], thick, fitting) <= loss_with(fittings, [], thin, fitting)
 }
 
+spec fn single(core: Conductor) -> Conductor { Conductor { ..core, is_doubled: false } }
+
+spec fn undoubled(fitting: Fitting) -> Fitting {
+  Fitting { ..fitting, way: fitting.way.map(core => single(core)) }
+}
+
+pub proof fn doubling_never_adds_loss(
+  fittings: [Fitting],
+  off: [Size],
+  gauges: [Gauge],
+  fitting: Fitting,
+) {
+  claim loss_with(fittings, off, gauges, fitting)
+    <= loss_with(fittings.map(other => undoubled(other)), off, gauges, undoubled(fitting))
+
+  way_loses_no_more(fittings, off, gauges, fitting.way)
+}
+
+proof fn way_loses_no_more(fittings: [Fitting], off: [Size], gauges: [Gauge], way: [Conductor]) {
+  spec singles = fittings.map(other => undoubled(other))
+  claim way.sum(core => core_loss(fittings, off, gauges, core))
+    <= way.map(core => single(core)).sum(core => core_loss(singles, off, gauges, core))
+
+  last = way.last() else return
+  way_loses_no_more(fittings, off, gauges, way[..way.size - 1])
+  core_carries_no_more(fittings, off, last)
+  prove core_loss(fittings, off, gauges, last) <= core_loss(singles, off, gauges, single(last))
+}
+
+proof fn core_carries_no_more(fittings: [Fitting], off: [Size], core: Conductor) {
+  claim 0
+    <= watts_through(fittings, off, core)
+    <= watts_through(fittings.map(other => undoubled(other)), off, single(core))
+
+  last = fittings.last() else return
+  core_carries_no_more(fittings[..fittings.size - 1], off, core)
+  prove last.way.count(other => other == core)
+    <= undoubled(last).way.count(other => other == single(core))
+}
+
 pub fn Currents.new(take fittings: List<Fitting>) -> Currents {
   claim result.fittings == old fittings
 
