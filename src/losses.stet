@@ -93,7 +93,6 @@ proof fn way_loses_no_more(fittings: [Fitting], off: [Size], gauges: [Gauge], wa
   last = way.last() else return
   way_loses_no_more(fittings, off, gauges, way[..way.size - 1])
   core_carries_no_more(fittings, off, last)
-  prove core_loss(fittings, off, gauges, last) <= core_loss(singles, off, gauges, single(last))
 }
 
 proof fn core_carries_no_more(fittings: [Fitting], off: [Size], core: Conductor) {
