@@ -139,6 +139,16 @@ corridor 30 'length 10000' 5000 '10000 fuse 16 drop 100' > longest
 expect_exit 0 timeout 20 "$PROGRAM" longest
 expect_text out 'b30  9992.50    99.93  ok'
 
+# With the return doubled all the way, each drop is three quarters of what it was.
+(echo 'double return'; sed 's/length/cores 3+E &/' largest) > doubled
+expect_exit 1 "$PROGRAM" doubled --svg doubled.svg
+expect_text out 'b400  27930000000000.00  279300000000000000.00  TOO DIM'
+
+# The search works with the largest limit then too.
+(echo 'double return'; sed 's/length/cores 3+E &/' longest) > doubled
+expect_exit 0 timeout 20 "$PROGRAM" doubled
+expect_text out 'ok, return doubled'
+
 # With just one fitting, the cables are all alike and most choices tie. It gives up in good time.
 corridor 30 'length 1' 20 '12 fuse 10' | sed 's/^lamp .*/lamp l in b30 by s/' > hardest
 expect_exit 0 timeout 20 "$PROGRAM" hardest
