@@ -30,7 +30,7 @@ those the one with the least wire.
 **Take care on a steel hull or near a compass.** On a ring, or where two cables join the same boxes,
 a lamp's current may go out by one cable and come back by another. The magnetic fields of the two
 then don't cancel, which can turn a compass or, with AC, heat the steel between them. The list
-doesn't point this out. A plan with no ring and no doubled cable avoids it.
+doesn't point this out. A plan with no ring and no such pair of cables avoids it.
 
 If a boat has too many wirings to try them all, a line below the table of cables says so. The wiring
 still works, but another might take less, or fit a cable that was flagged. That's rare on a boat of
@@ -75,6 +75,7 @@ refused. Inside a comment, `#` is free.
 | `lamp NAME in BOX... by SWITCH...` | A lamp, with a fitting in each box, and the switches that work it. |
 | `power VOLTS fuse AMPS [drop PERCENT]` | Once at most. The allowed drop is 3% unless you give it. Each cable then needs a length, and each lamp its watts. |
 | `watts LAMP WATTS` | What each of the lamp's fittings takes. It needs `power`. |
+| `double return` | Once at most. An idle core becomes a second return, as [below](#doubling-the-return). It doesn't need `power`. |
 | `color ROLE COLOR` | The roles, and their colors if you don't say, are `feed` brown, `return` blue, `switched` orange, `link-a` black, `link-b` gray and `protective` green/yellow. |
 
 Meters, volts and watts are from 0.01 to 10,000, with at most two decimals. A fuse is at most 54,
@@ -151,12 +152,46 @@ then says so. Others might take less copper, but no single cable could be a size
 switches, a warm or bundled cable loses more and carries less, and your rules may ask for more than
 this table does.
 
+## Doubling the return
+An old cable often has more cores than its lamps need, and at 12 V that copper can cure a dim lamp.
+With the line `double return`, each cable that carries the return and has an idle core gets one
+second return, on the lowest-numbered of those cores. A cable that's `TOO FEW` or `to be chosen` is
+left alone. **A protective core is never taken,** even where it's idle on an unearthed supply.
+
+    box panel bow
+    supply in panel unearthed
+    power 12 fuse 5
+    double return
+    cable A from panel to bow cores 3 length 9 size 1.5
+    switch s in panel
+    lamp tunnel in bow by s
+    watts tunnel 24
+
+Without the line, this lamp loses 3.50% and is too dim. With it, it loses 2.63%, and the list has:
+
+    Cables
+      cable  from   to   conductors  needs  has  verdict
+      A      panel  bow           2  2      3    ok, return doubled
+
+    Box bow
+      direct  tunnel switched  orange  A:2, lamp tunnel:L
+      X1      return           blue    A:1, A:3, lamp tunnel:N
+
+The second return joins the first at a connector in both boxes, and is listed straight after it. The
+drawing shows it as another return wire. `conductors` and `needs` don't count it, and any spares
+that are left follow the verdict, as in `ok, return doubled, 1 spare`.
+
+The two cores share the current equally, so the return loses half as much in that cable, and sizes
+are chosen by these lower drops. The second return doesn't count as copper, and doesn't change what
+fuse a size takes. Routing, the order of switches and the other cores' numbers stay as they are.
+
 ## How sure it is
 **Checked on every run:** a wiring is inspected, and the command stops if it fails. It has to have
 the plan's own lamps and switches, a wire on each of their terminals, just the connections that the
-circuit calls for, and no loose end. With `power`, it also stops if a current has two ways to go, or
-if the chosen sizes leave a fitting dim that any others would cure. That every plan gets a wiring
-and sizes that pass is only tested.
+circuit calls for, and no loose end. A second return has to be joined to the first at both ends of
+its cable. With `power`, it also stops if a current has two ways to go, other than the two cores of
+a doubled return, or if the chosen sizes leave a fitting dim that any others would cure. That every
+plan gets a wiring and sizes that pass is only tested.
 
 **Proved,** for any number of lamps and switches:
 - The list and the drawing are made from one wiring, just as it passed. In any such wiring,
@@ -168,9 +203,13 @@ and sizes that pass is only tested.
     supply, the earth reaches each switch and fitting.
 - The cables that are found to be short are exactly those where a wire was given a core that the
   cable lacks. If there's one, the command doesn't exit with 0.
-- Given each fitting's watts and the cores on its way, whose finding is only tested:
+- Doubling one cable's return takes just its first idle working core, and only if the cable lacks
+  nothing. That changes neither what the cable needs nor whether it's found to be short.
+- Given each fitting's watts, the cores on its way and which of those are doubled, whose finding is
+  only tested:
   - Its drop is the exact sum for every lamp on, and is never more with any of them off. The volts
     and percent are that drop rounded up, and it's found too dim exactly if it's over the limit.
+  - With the same sizes, it loses no more than it would with no return doubled.
   - A size that you gave is kept. A chosen one is at least 1.5, and isn't too thin for the fuse.
 - If the sizes, drops and load that were worked out have a used cable too thin, a fitting too dim or
   the fuse overloaded, the command doesn't exit with 0.
@@ -187,7 +226,8 @@ another program that fills the file between that look and the save.
 **Only tested:**
 - *Reading the plan, putting each device and cable in its boxes, and the printed list.* A simulated
   electrician wires random boats from just the plan's text and the list, with his own table of
-  contacts. He checks each flag, color and label and the exit code, and tries the switches.
+  contacts. He checks each flag, color and label, which returns are doubled and the exit code, and
+  tries the switches.
 - *Each current's way, the table of sizes, and the printed Sizes, Drops and Fuse.* He also follows
   each lit fitting's current through his wires, with the switches in several positions, and does the
   sums.
