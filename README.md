@@ -194,34 +194,35 @@ a doubled return, or if the chosen sizes leave a fitting dim that any others wou
 plan gets a wiring and sizes that pass is only tested.
 
 **Proved,** for any number of lamps and switches:
-- The list and the drawing are made from one wiring, just as it passed. In any such wiring,
-  following its joints, cores and switch contacts:
+- *The circuit.* The list and the drawing are both made from the wiring that passed inspection. In
+  that wiring:
   - Flipping a switch changes each fitting of its lamp and no other, however the other switches
     stand. A lamp is off while none of its switches is flipped.
   - No position of the switches joins the feed to the return or to a protective conductor.
-  - A protective core or an earth terminal is connected only to others like it. On an earthed
-    supply, the earth reaches each switch and fitting.
-- The cables that are found to be short are exactly those where a wire was given a core that the
-  cable lacks. If there's one, the command doesn't exit with 0.
-- Doubling one cable's return takes just its first idle working core, and only if the cable lacks
-  nothing. That changes neither what the cable needs nor whether it's found to be short.
-- Given each fitting's watts, the cores on its way and which of those are doubled, whose finding is
-  only tested:
-  - Its drop is the exact sum for every lamp on, and is never more with any of them off. The volts
-    and percent are that drop rounded up, and it's found too dim exactly if it's over the limit.
-  - With the same sizes, it loses no more than it would with no return doubled.
-  - A size that you gave is kept. A chosen one is at least 1.5, and isn't too thin for the fuse.
-- If the sizes, drops and load that were worked out have a used cable too thin, a fitting too dim or
-  the fuse overloaded, the command doesn't exit with 0.
-- No other wire is given the protective conductor's color, and no other choice among the known
-  colors is refused.
-- The only file that's saved is the one given to `--svg`. Unless its name ends in `.svg`, it was
-  first found to be missing, empty or not a regular file. A run that exits with 2 saves nothing.
+  - Protective cores and earth terminals are connected only to each other. On an earthed supply, the
+    earth reaches each switch and fitting.
+- *Too few cores.* A cable is found to have too few exactly when a wire needs a core that it lacks.
+- *A second return* takes a cable's first idle numbered core, and only if the cable lacks nothing.
+  It changes neither what the cable needs nor whether it has too few. That each cable gets one when
+  it should is only tested.
+- *Drops.* The sums are proved. Finding what goes into them is only tested: the fittings, their
+  watts, the cores that their current passes through, and those cores' lengths and doubling.
+  - A fitting's drop is exact with every lamp on, and is never more with some of them off.
+  - Its volts and percent are rounded up, and it's found too dim exactly when it's over the limit.
+  - With the same sizes, doubling the return never makes it lose more.
+- *Sizes.* A size that you gave is kept. A chosen one is at least 1.5, and isn't too thin for the
+  fuse.
+- *The exit code* isn't 0 if a cable has too few cores. Nor is it if the figures that were worked
+  out make a used cable too thin, a fitting too dim or the fuse overloaded.
+- *Colors.* No other wire has the protective conductor's color, or its two colors swapped. Only
+  those count as a clash, so a plain green feed is allowed beside a green/yellow earth.
+- *Files.* The only file that's saved is the one given to `--svg`. Unless its name ends in `.svg`,
+  it was first found to be missing, empty or not a regular file, though another program could fill
+  it between that look and the save. A run that exits with 2 saves nothing.
 
-The proofs about the wiring take it as it is in memory, once the plan has been read and before it's
-turned into text or a picture. They suppose that a flagged cable gets its missing cores, and that
-switches have the contacts in `has_contact` (src/circuit.stet). The one about files doesn't cover
-another program that fills the file between that look and the save.
+No proof covers reading your plan, or turning the answers into text and a picture. The proofs about
+the circuit suppose that a flagged cable gets its missing cores, and that your switches have the
+contacts in `has_contact` (src/circuit.stet).
 
 **Only tested:**
 - *Reading the plan, putting each device and cable in its boxes, and the printed list.* A simulated
