@@ -597,6 +597,121 @@ test "a chosen size is at least 1.5, and takes the fuse" with scenarios {
   })
 }
 
+const aboard = """
+  box panel bow
+  supply in panel unearthed
+  power 12 fuse 20
+  cable old from panel to bow cores 2 length 9
+  switch s in panel
+  lamp tunnel in bow by s
+  watts tunnel 24
+  """
+
+test "a cable that's aboard is flagged if its size isn't given" with scenarios {
+  expected = """
+    Cables
+      cable  from   to   conductors  needs  has  verdict
+      old    panel  bow           2  2      2    ok
+
+    Lamps
+      tunnel  feed > s (one-way) > lamp in bow
+
+    Sizes
+      cable  mm2  verdict
+      old      4  CHECK: size not given
+
+    Drops
+      lamp    box  volts  percent  verdict
+      tunnel  bow   0.16     1.32  ok
+
+    Fuse
+      load 2.00 A, fuse 20.00 A: ok
+
+    Box panel
+      direct  feed             brown   supply:L, switch s:C
+      direct  return           blue    old:1, supply:N
+      direct  tunnel switched  orange  old:2, switch s:L1
+
+    Box bow
+      direct  tunnel switched  orange  old:2, lamp tunnel:L
+      direct  return           blue    old:1, lamp tunnel:N
+
+    """
+  expect_list(aboard, expected, "size not given for old")
+}
+
+test "a cable that's unused or still to be bought needs no size" with scenarios {
+  plan = """
+    box panel saloon cabin bow store
+    supply in panel
+    power 12 fuse 10
+    cable main from panel to saloon cores 3+E length 3 size 2.5
+    cable found from saloon to cabin cores 2+E length 4
+    cable new from saloon to bow length 10
+    cable spare from panel to store cores 2+E length 2
+    switch c in saloon
+    switch helm in panel
+    lamp cabin in cabin by c
+    lamp tunnel in bow by helm
+    watts cabin 12
+    watts tunnel 18
+    """
+  expected = """
+    Cables
+      cable  from    to      conductors  needs  has  verdict
+      main   panel   saloon           4  3+E    3+E  ok
+      found  saloon  cabin            3  2+E    2+E  ok
+      new    saloon  bow              3  2+E    -    to be chosen
+      spare  panel   store            0  0      2+E  not used
+
+    Lamps
+      cabin   feed > c (one-way) > lamp in cabin
+      tunnel  feed > helm (one-way) > lamp in bow
+
+    Sizes
+      cable  mm2  verdict
+      main   2.5  ok
+      found  1.5  CHECK: size not given
+      new    2.5  chosen
+
+    Drops
+      lamp    box    volts  percent  verdict
+      cabin   cabin   0.17     1.40  ok
+      tunnel  bow     0.30     2.45  ok
+
+    Fuse
+      load 2.50 A, fuse 10.00 A: ok
+
+    Box panel
+      X1      feed             brown         main:1, supply:L, switch helm:C
+      direct  return           blue          main:2, supply:N
+      direct  tunnel switched  orange        main:3, switch helm:L1
+      X2      protective       green/yellow  main:E, supply:E, switch helm:E
+
+    Box saloon
+      direct  feed             brown         main:1, switch c:C
+      direct  cabin switched   orange        found:2, switch c:L1
+      X1      protective       green/yellow  main:E, found:E, new:E, switch c:E
+      X2      return           blue          main:2, found:1, new:1
+      X3      tunnel switched  orange        main:3, new:2
+
+    Box cabin
+      direct  cabin switched  orange        found:2, lamp cabin:L
+      direct  return          blue          found:1, lamp cabin:N
+      direct  protective      green/yellow  found:E, lamp cabin:E
+
+    Box bow
+      direct  tunnel switched  orange        new:2, lamp tunnel:L
+      direct  return           blue          new:1, lamp tunnel:N
+      direct  protective       green/yellow  new:E, lamp tunnel:E
+
+    Box store
+      nothing to connect
+
+    """
+  expect_list(plan, expected, "size not given for found")
+}
+
 test "a load that's only just over the fuse is rounded up, and flagged" with scenarios {
   with_tool(() => {
     ran = run_command("-", input: tunnel.replace("24", "24.01").replace("length 9", "length 1"))
@@ -1002,6 +1117,19 @@ test "the drawing has the sizes, drops and fuse, with their flags in red" with s
         "Fuse load 8.00 A, fuse 7.00 A: OVERLOADED",
       ]
     expect texts_in(drawing).count(text => text == "0.75 mm²") == 2
+  })
+}
+
+test "the drawing doesn't show a size that wasn't given as if it were known" with scenarios {
+  with_tool(() => {
+    expect run_command("- --svg boat.svg", input: aboard).exit_code == 1
+    drawing = read_file("boat.svg") else panic("the drawing was saved")
+    expect drawing.lines()
+        .filter(line => line.contains("'flagged'"))
+        .map(line => texts_in(line).join(" "))
+      == ["old 4 CHECK: size not given"]
+    expect texts_in(drawing).filter(text => text.contains("mm²"))
+      == ["check: 4 mm²", "check: 4 mm²"]
   })
 }
 
