@@ -103,6 +103,11 @@ fn run(options: Options) {
     any design(_) returned wiring { report.meets_its_ratings(wiring) }
   }
 
+  // Nor with a cable aboard that the fuse isn't known to protect.
+  claim if succeeds {
+    any design(_) returned wiring { report.protects_cables_aboard(wiring) }
+  }
+
   bytes = io.reader_or_stdin(options.plan.path()).read_all() catch e {
     fail Problem { exit: :bad_input, message: "{e}" }
   }

@@ -141,19 +141,19 @@ fn rounded_up(numerator: i128, denominator: i128) -> Text {
   "{count / 100}.{(count % 100).zero_pad(2)}"
 }
 
-// Returns the size of each cable, and the names of those that are too thin.
+// Returns the size of each cable, and what standard error should say of them.
 fn check_sizes(boat: Boat, ratings: Ratings, listing: Listing) -> (List<Stock>, List<Text>) {
   var rows = listing.power_rows[0][1..].filter(row => not row[0].starts_with("There are too many"))
-  var fitted = List.filled(boat.cables.size, sizes[0]), thin = List<Text>()
+  var fitted = List.filled(boat.cables.size, sizes[0]), thin = List<Text>(), unknown = List<Text>()
   for at, cable in boat.cables {
     if listing.needs(at).is_empty() { continue }
     row = rows.remove(0)
     fitted[at] = ratings.given[at] else size_labeled(row[1])
     is_thin = ratings.fuse > fitted[at].largest_fuse
     if ratings.given[at] is none {
-      expect row == [cable.name, fitted[at].label, "chosen"]
-        and fitted[at].area >= 150
-        and not is_thin
+      said = if cable.cores is none { "chosen" } else { "CHECK: size not given" }
+      expect row == [cable.name, fitted[at].label, said] and fitted[at].area >= 150 and not is_thin
+      if cable.cores is not none { unknown.push(cable.name) }
     } else {
       expect row == [cable.name, fitted[at].label, if is_thin { "TOO THIN" } else { "ok" }]
     }
@@ -162,7 +162,10 @@ fn check_sizes(boat: Boat, ratings: Ratings, listing: Listing) -> (List<Stock>, 
   }
 
   expect rows == []
-  (fitted, thin)
+  var complaints = List<Text>()
+  if not thin.is_empty() { complaints.push("too thin for the fuse: {thin.join(", ")}") }
+  if not unknown.is_empty() { complaints.push("size not given for {unknown.join(", ")}") }
+  (fitted, complaints)
 }
 
 // Returns the lamps that are too dim. Each lamp is on in `readings`.
@@ -271,9 +274,8 @@ pub fn wire_and_measure(plan: Str, ran: CommandResult) {
   readings = take_readings(boat, ratings, bench.switched(boat, listing, wires, all_on))
   expect readings.size == boat.lamps.sum(lamp => lamp.boxes.size)
 
-  var complaints = List<Text>()
-  (fitted, thin) = check_sizes(boat, ratings, listing)
-  if not thin.is_empty() { complaints.push("too thin for the fuse: {thin.join(", ")}") }
+  (fitted, size_complaints) = check_sizes(boat, ratings, listing)
+  var complaints = size_complaints
   dim = check_drops(ratings, listing, readings, fitted)
   if not dim.is_empty() { complaints.push("too dim: {dim.join(", ")}") }
   if check_fuse(boat, ratings, listing) { complaints.push("the fuse is overloaded") }

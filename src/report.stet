@@ -71,6 +71,19 @@ pub spec fn meets_its_ratings(wiring: Wiring) -> Bool {
     }
 }
 
+// Whether each cable that's aboard and carries a wire has a size from the plan that takes the fuse.
+// It doesn't go by the sizes that were worked out, since those can't change a cable that's aboard.
+pub spec fn protects_cables_aboard(wiring: Wiring) -> Bool {
+  power = wiring.plan.power else return true
+  every id, cable in wiring.plan.cables {
+    if cable.cores is not none
+        and wiring.fills.get(id) is some(fill)
+        and not fill.working.is_empty() {
+      cable.gauge is some(given) and power.fuse <= given.largest_fuse
+    }
+  }
+}
+
 // What standard error says of each kind of flag that was raised.
 pub fn complaints(wiring: Wiring) -> List<Text> {
   claim if result.is_empty() {

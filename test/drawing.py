@@ -202,7 +202,8 @@ def try_switches(plan, circuit):
 # A cable is red just if it lacks a core, and it and each switch are labeled as they're listed.
 def check_labels(boxes, listing):
     rows = {row[0]: row for row in map(str.split, listing.split("\n\n")[0].splitlines()[2:])}
-    sizes = {row[0]: [f"{row[1]} mm²"] for row in map(str.split, listed_tables(listing).get("Sizes", []))}
+    sizes = {name: [f"check: {size} mm²" if verdict == "CHECK:" else f"{size} mm²"]
+             for name, size, verdict, *_ in map(str.split, listed_tables(listing).get("Sizes", []))}
     kinds = dict(re.findall(r"> (\S+) \((\S+)\)", listing))
     for part in [part for box in boxes.values() for part in of_class(box, "part")]:
         name, notes = of_class(part, "name")[0].text, [note.text for note in of_class(part, "note")]
@@ -229,7 +230,7 @@ def check_table(panel, lines):
     listed = [line for line in lines if "too many" not in line]
     assert [[text for text, *_ in row] for row in drawn] == [re.split(r"  +", line) for line in listed]
     for row, line in zip(drawn, listed):
-        assert {kind == "flagged" for _, kind, *_ in row} == {"TOO" in line or "OVERLOADED" in line}
+        assert {kind == "flagged" for _, kind, *_ in row} == {bool(re.search("TOO|CHECK|OVERLOADED", line))}
         assert [x for _, _, x, *_ in row] == [x for _, _, x, *_ in drawn[0]]
         assert all(right + 7 < left for (*_, right), (*_, left, _) in zip(row, row[1:]))
     remarks = [note.text for note in of_class(panel, "note") if not note.get("text-anchor")]
@@ -260,7 +261,7 @@ def check_tables(sheet, listing):
 def check(plan):
     ran = subprocess.run([os.environ["PROGRAM"], "-", "--svg", "boat.svg"],
                          input=plan, capture_output=True, text=True)
-    assert ran.returncode == bool(re.search("MISSING|TOO THIN|TOO DIM|OVERLOADED", ran.stdout)), ran.stderr
+    assert ran.returncode == bool(re.search("MISSING|TOO THIN|CHECK|TOO DIM|OVERLOADED", ran.stdout)), ran.stderr
     sheet = ElementTree.parse("boat.svg").getroot()
     boxes = {of_class(box, "title")[0].text: box for box in of_class(sheet, "box")}
     assert {title: drawn_joints(box) for title, box in boxes.items()} == listed_joints(ran.stdout), plan
