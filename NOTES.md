@@ -26,13 +26,14 @@
     copper. Even then, no single chosen cable could be a size smaller.
 13. A second return is joined to the first at both ends of its cable.
 14. With the same sizes, doubling the return never makes a fitting lose more.
+15. With `power`, a run never exits with 0 while a used cable has `cores` but no `size`.
 
 ## Other rules
 - Routing looks first for the fewest missing conductors, and then for the least wire. Both are
   totals for the boat, and count protective conductors too. Without `power`, a cable with no length
   counts as 1 m. A length is from 0.01 to 10,000 m, with at most two decimals.
-- With `power`, even a cable that isn't used needs a length. Such a cable is never flagged as too
-  thin, and doesn't count among the cables to size.
+- With `power`, even a cable that isn't used needs a length. Such a cable is never flagged for its
+  size, and doesn't count among the cables to size.
 - A size goes by its value, so `size 1.50` is 1.5. A size that I give is never changed.
 - Copper counts all the conductors that a cable needs, protective and missing ones too, but not its
   spare cores or a second return.

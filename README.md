@@ -146,6 +146,11 @@ fitting that no choice could cure, like the tunnel lamp here, is flagged and lef
 With more than eight cables to size, there may be too many choices to try, and a line below Sizes
 then says so. Others might take less copper, but no single cable could be a size smaller.
 
+**A cable with `cores` is taken to be aboard already, so give its `size`.** If it's used and has
+none, its size and the drops are worked out as above, but it's flagged `CHECK: size not given`, and
+its boxes label it as in `check: 4 mm²`. Confirm that the real cable is at least that thick, and then
+give its `size`.
+
 **Routing and connections stay as they are,** even where another way would lose less.
 
 **Joints, heat and regulations aren't allowed for.** A real boat also loses volts in its joints and
@@ -213,7 +218,8 @@ plan gets a wiring and sizes that pass is only tested.
 - *Sizes.* A size that you gave is kept. A chosen one is at least 1.5, and isn't too thin for the
   fuse.
 - *The exit code* isn't 0 if a cable has too few cores. Nor is it if the figures that were worked
-  out make a used cable too thin, a fitting too dim or the fuse overloaded.
+  out make a used cable too thin, a fitting too dim or the fuse overloaded. With `power`, it's
+  only 0 if each used cable that has `cores` also has a `size` that takes the fuse.
 - *Colors.* No other wire has the protective conductor's color, or its two colors swapped. Only
   those count as a clash, so a plain green feed is allowed beside a green/yellow earth.
 - *Files.* The only file that's saved is the one given to `--svg`. Unless its name ends in `.svg`,

@@ -74,7 +74,11 @@ fn print_on(wiring: Wiring, box: BoxId, part: Part) -> List<Text> {
           "needs {needs}"
         },
       ]
-      if wiring.sizing is some(sizing) { lines.push("{sizing.gauges[id].label()} mm²") }
+      if wiring.sizing is some(sizing) {
+        warning = if wiring.needs_size_checked(id) { "check: " } else { "" }
+        lines.push("{warning}{sizing.gauges[id].label()} mm²")
+      }
+
       lines
     }
   }

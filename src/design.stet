@@ -11,6 +11,7 @@ pub fn design(plan: Plan) -> Wiring {
   claim is_same_boat(plan, result.plan) and is_sound(result)
   claim is_faithful(result)
   claim joins_second_returns(result)
+  claim result.is_sized_as_planned()
 
   var wiring = connect(routing.route(plan))
   wiring.boxes = wiring.boxes.map(box => untangle(wiring, box))

@@ -498,7 +498,7 @@ test "missing cores count as present, and the first of two alike is the smaller"
     Sizes
       cable  mm2  verdict
       A      1.5  chosen
-      B      2.5  chosen
+      B      2.5  CHECK: size not given
 
     Drops
       lamp  box  volts  percent  verdict
@@ -521,7 +521,7 @@ test "missing cores count as present, and the first of two alike is the smaller"
       direct  return        blue    B:1, lamp bow:N
 
     """
-  expect_list(plan, expected, "too few conductors in B")
+  expect_list(plan, expected, "too few conductors in B; size not given for B")
 }
 
 test "a drop that's only just over its limit is rounded up, and flagged" with scenarios {
@@ -590,10 +590,12 @@ test "each size takes its largest fuse, and is too thin for any more" with scena
 
 test "a chosen size is at least 1.5, and takes the fuse" with scenarios {
   (fuse, size) = each(("2", "1.5"), ("12", "1.5"), ("12.01", "2.5"), ("40", "10"), ("54", "16"))
-  plan = tunnel.replace("size 1.5", "").replace("length 9", "length 1")
+  (cores, exit_code, said) =
+    each(("", u8(0), "chosen"), ("cores 2", u8(1), "CHECK: size not given"))
+  plan = tunnel.replace("size 1.5 cores 2", cores).replace("length 9", "length 1")
   with_tool(() => {
     ran = run_command("-", input: plan.replace("fuse 2", "fuse {fuse}"))
-    expect ran.exit_code == 0 and ran.stdout.contains(" {size}  chosen\n")
+    expect ran.exit_code == exit_code and ran.stdout.contains(" {size}  {said}\n")
   })
 }
 
@@ -894,7 +896,7 @@ test "a size is chosen by the drop with the return doubled" with scenarios {
 
     Sizes
       cable  mm2  verdict
-      A      1.5  chosen
+      A      1.5  CHECK: size not given
 
     Drops
       lamp    box  volts  percent  verdict
@@ -915,7 +917,7 @@ test "a size is chosen by the drop with the return doubled" with scenarios {
       direct  protective       green/yellow  A:E, lamp tunnel:E
 
     """
-  expect_list(plan, expected)
+  expect_list(plan, expected, "size not given for A")
 }
 
 test "a doubled cable can be too thin, and one with too few isn't doubled" with scenarios {

@@ -47,6 +47,15 @@ fn thin_cables(wiring: Wiring, sizing: Sizing) -> List<Text> {
   names
 }
 
+fn unsized_cables(wiring: Wiring) -> List<Text> {
+  var names = List<Text>()
+  for id, cable in wiring.plan.cables {
+    if wiring.needs_size_checked(id) { names.push(cable.name) }
+  }
+
+  names
+}
+
 fn dim_lamps(plan: Plan, sizing: Sizing) -> List<Text> {
   var names = List<Text>()
   for drop in sizing.drops {
@@ -91,6 +100,7 @@ pub fn complaints(wiring: Wiring) -> List<Text> {
   }
 
   claim if result.is_empty() { meets_its_ratings(wiring) }
+  claim if result.is_empty() and wiring.is_sized_as_planned() { protects_cables_aboard(wiring) }
 
   var found = List<Text>()
   short = short_cables(wiring)
@@ -99,6 +109,8 @@ pub fn complaints(wiring: Wiring) -> List<Text> {
   sizing = wiring.sizing else return found
   thin = thin_cables(wiring, sizing)
   if not thin.is_empty() { found.push("too thin for the fuse: {thin.join(", ")}") }
+  unsized = unsized_cables(wiring)
+  if not unsized.is_empty() { found.push("size not given for {unsized.join(", ")}") }
   dim = dim_lamps(wiring.plan, sizing)
   if not dim.is_empty() { found.push("too dim: {dim.join(", ")}") }
   if sizing.is_overloaded() { found.push("the fuse is overloaded") }
@@ -173,9 +185,15 @@ fn size_table(wiring: Wiring, sizing: Sizing) -> Table {
   var rows: List<Row> = [heading(["cable", "mm2", "verdict"])]
   for id, cable in wiring.plan.cables {
     if not wiring.is_used(id) { continue }
-    is_thin = sizing.is_too_thin(id)
-    said = if is_thin { "TOO THIN" } else if cable.gauge is none { "chosen" } else { "ok" }
-    rows.push(row([cable.name, sizing.gauges[id].label(), said], is_thin))
+    (said, is_flagged) = if sizing.is_too_thin(id) {
+      ("TOO THIN", true)
+    } else if wiring.needs_size_checked(id) {
+      ("CHECK: size not given", true)
+    } else {
+      (if cable.gauge is none { "chosen" } else { "ok" }, false)
+    }
+
+    rows.push(row([cable.name, sizing.gauges[id].label(), said], is_flagged))
   }
 
   Table {

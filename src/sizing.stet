@@ -53,7 +53,7 @@ fn limit_of(
   Limit { burdens: open.map(id => burdens[id]), room }
 }
 
-spec fn keeps_given_sizes(cables: [Cable], gauges: [Gauge]) -> Bool {
+pub spec fn keeps_given_sizes(cables: [Cable], gauges: [Gauge]) -> Bool {
   gauges.size == cables.size and every id in 0..cables.size {
     if cables[id].gauge is some(given) { gauges[id] == given }
   }

@@ -3,7 +3,7 @@ import ./circuit { Net, Pin, Place }
 import ./fill { Core, Fill }
 import ./plan { BoxId, Plan }
 import ./routing { Routed }
-import ./sizing { Sizing, size_cables }
+import ./sizing { Sizing, keeps_given_sizes, size_cables }
 
 pub type Device = supply | switch(Place) | fitting(lamp: Int, box: BoxId)
 
@@ -68,6 +68,13 @@ pub data Wiring {
   sizing: Sizing?,
 }
 
+pub spec fn Wiring.is_sized_as_planned(self) -> Bool {
+  power = @plan.power else return true
+  @sizing is some(sizing)
+    and sizing.power == power
+    and keeps_given_sizes(@plan.cables, sizing.gauges)
+}
+
 fn Device.pins(self, is_earthed: Bool) -> List<Pin> {
   var pins: List<Pin> = match self {
     :supply | :fitting(_, _) => [:line, :neutral]
@@ -105,6 +112,12 @@ pub fn Wiring.net_at(self, end: End) -> Net? {
 }
 
 pub fn Wiring.is_used(self, cable: Size) -> Bool { @fills[cable].needs().count() > 0 }
+
+// A cable that has cores is already aboard, so a size that's worked out is only what it should be.
+pub fn Wiring.needs_size_checked(self, id: Size) -> Bool {
+  cable = @plan.cables[id]
+  @plan.power is not none and @is_used(id) and cable.cores is not none and cable.gauge is none
+}
 
 // The parts in each box. A cable that isn't used is left out.
 pub fn Wiring.parts_by_box(self) -> List<List<Part>> {
@@ -153,6 +166,8 @@ fn double_returns(edit routed: Routed) {
 }
 
 pub fn connect(take routed: Routed) -> Wiring {
+  claim result.is_sized_as_planned()
+
   if routed.plan.doubles_return { double_returns(edit routed) }
   sizing = routed.plan.power.map(power => size_cables(routed, power))
   var wiring = Wiring {

@@ -146,8 +146,9 @@ expect_text out 'b400  27930000000000.00  279300000000000000.00  TOO DIM'
 
 # The search works with the largest limit then too.
 (echo 'double return'; sed 's/length/cores 3+E &/' longest) > doubled
-expect_exit 0 timeout 20 "$PROGRAM" doubled
+expect_exit 1 timeout 20 "$PROGRAM" doubled
 expect_text out 'ok, return doubled'
+echo "houseboat: size not given for $(seq -f 'c%g' -s ', ' 2 30)" | cmp - err
 
 # With just one fitting, the cables are all alike and most choices tie. It gives up in good time.
 corridor 30 'length 1' 20 '12 fuse 10' | sed 's/^lamp .*/lamp l in b30 by s/' > hardest
