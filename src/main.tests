@@ -181,6 +181,34 @@ test "only the return can be doubled, and only once" with scenarios {
   })
 }
 
+test "a live wire can't have the return's color, even by default or swapped" with scenarios {
+  two_way = """
+    box panel bed
+    supply in panel unearthed
+    color feed red
+    color return black
+    cable A from panel to bed cores 3
+    switch door in panel
+    switch bed in bed
+    lamp cabin in bed by door bed
+    """
+  striped = """
+    box panel bow
+    supply in panel
+    color switched white/blue
+    color return blue/white
+    cable A from panel to bow
+    switch s in panel
+    lamp tunnel in bow by s
+    """
+  clash = "can't have the color of the return"
+  with_tool(() => {
+    expect run_command("-", input: two_way) == refusal("line 4: link-a {clash}")
+    expect run_command("-", input: striped) == refusal("line 3: switched {clash}")
+    expect run_command("-", input: "{hall}\ncolor feed blue") == refusal("line 10: feed {clash}")
+  })
+}
+
 const tunnel = """
   box panel bow
   supply in panel unearthed
@@ -200,6 +228,38 @@ fn expect_list(plan: Str, expected: Str, complaint: Str = "") {
       stderr: if complaint.is_empty() { "" } else { "houseboat: {complaint}\n" },
     }
   })
+}
+
+test "live wires may share a color, and links don't count if no lamp has any" with scenarios {
+  plan = """
+    box panel bow
+    supply in panel unearthed
+    color feed red
+    color return black
+    color switched red
+    cable A from panel to bow cores 2
+    switch s in panel
+    lamp tunnel in bow by s
+    """
+  expected = """
+    Cables
+      cable  from   to   conductors  needs  has  verdict
+      A      panel  bow           2  2      2    ok
+
+    Lamps
+      tunnel  feed > s (one-way) > lamp in bow
+
+    Box panel
+      direct  feed             red    supply:L, switch s:C
+      direct  return           black  A:1, supply:N
+      direct  tunnel switched  red    A:2, switch s:L1
+
+    Box bow
+      direct  tunnel switched  red    A:2, lamp tunnel:L
+      direct  return           black  A:1, lamp tunnel:N
+
+    """
+  expect_list(plan, expected)
 }
 
 test "a drop and a load that are just at their limits are ok" with scenarios {
