@@ -19,7 +19,7 @@ pub data Boat {
   lamps: List<Lamp> = [],
 }
 
-const usual_colors: Map<Text, Text> = Map.of_pairs([
+pub const usual_colors: Map<Text, Text> = Map.of_pairs([
   ("feed", "brown"),
   ("return", "blue"),
   ("switched", "orange"),

@@ -102,6 +102,17 @@ pub fn has_pin(plan: Plan, device: Device, pin: Pin) -> Bool {
   device.net_at(pin) is not none and (pin != :earth or plan.supply.is_earthed)
 }
 
+// Whether the wire on each of the boat's terminals looks like the return only if it is the return.
+pub spec fn has_distinct_return(plan: Plan) -> Bool {
+  every device: Device {
+    every pin: Pin {
+      if is_mounted(plan, device) and device.net_at(pin) is some(net) and net != :supply_return {
+        not plan.colors.of_net(net).looks_like(plan.colors.of_net(:supply_return))
+      }
+    }
+  }
+}
+
 // Any two cores of a cable that carry the return are in one joint, in each of its two boxes.
 spec fn joins_second_returns(wiring: Wiring) -> Bool {
   every id in 0..wiring.plan.cables.size { joins_returns_of(wiring, id) }

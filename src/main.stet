@@ -2,7 +2,7 @@
 import cli
 import io
 import system
-import ./design { design, is_faithful }
+import ./design { design, has_distinct_return, is_faithful }
 import ./plan { Plan }
 import ./reader
 import ./report
@@ -90,6 +90,10 @@ fn run(options: Options) {
   claim design.design.calls.size <= 1
   claim before report.report(shown) { design(_) returned shown }
   claim before sheet.draw(shown) { design(_) returned shown }
+
+  // No wire in it could be taken for the return.
+  claim before report.report(shown) { has_distinct_return(shown.plan) }
+  claim before sheet.draw(shown) { has_distinct_return(shown.plan) }
 
   // It only succeeds if no cable lacks a core.
   claim if succeeds {

@@ -1,4 +1,5 @@
 // These tests run the real main on a simulated machine.
+import random
 import server/scenarios { CommandResult, read_file, run_command, start_command, write_file }
 import ./bench
 import ./boats
@@ -206,6 +207,54 @@ test "a live wire can't have the return's color, even by default or swapped" wit
     expect run_command("-", input: two_way) == refusal("line 4: link-a {clash}")
     expect run_command("-", input: striped) == refusal("line 3: switched {clash}")
     expect run_command("-", input: "{hall}\ncolor feed blue") == refusal("line 10: feed {clash}")
+  })
+}
+
+const palette: List<Text> = [
+  "brown", "blue", "orange", "black", "gray", "yellow", "green", "green/yellow", "yellow/green",
+  "green/white", "white/green", "blue/white", "white/blue",
+]
+
+fn look_alike(a: Str, b: Str) -> Bool { Set.of(a.split('/').list()) == Set.of(b.split('/').list()) }
+
+// Each role that he mustn't give its color, and the role whose line counts if it has none itself.
+// `wired` has the roles that the boat's wires have.
+fn misleading_roles(colors: Map<Text, Text>, wired: [Text]) -> List<(Text, Text)> {
+  var found = List<(Text, Text)>()
+  for role, color in colors {
+    if role == "protective" { continue }
+    if look_alike(color, colors["protective"]) { found.push((role, "protective")) }
+    if role != "return" and wired.has(role) and look_alike(color, colors["return"]) {
+      found.push((role, "return"))
+    }
+  }
+
+  found
+}
+
+test "a plan's colors are refused just if they would mislead" (seed: u32) with scenarios {
+  boat = boats.written(boats.random_boat(seed, max_lamps: 2, max_switches: 2, max_boxes: 3))
+  with_tool(() => {
+    usual = bench.read_listing(run_command("-", input: boat).stdout, bench.read_boat(boat))
+    roles = bench.usual_colors.keys()
+    wired = roles.filter(role => usual.joints.any(joint => joint.color == bench.usual_colors[role]))
+    var rng = random.new(seed)
+    for count in 1..=roles.size {
+      chosen = rng.sample(roles, count)
+      plan = chosen.map(role => "color {role} {palette[rng.below(palette.size)]}\n").join("") + boat
+      ran = run_command("-", input: plan)
+      misleading = misleading_roles(bench.read_boat(plan).colors, wired)
+      if misleading.is_empty() {
+        bench.wire_and_try(plan, ran)
+        continue
+      }
+
+      expect ran.exit_code == 2 and ran.stdout == ""
+      expect misleading.any(((role, other)) => {
+        at = chosen.find(role) else chosen.find(other) else panic("the usual colors don't clash")
+        ran.stderr.starts_with("houseboat: line {at + 1}: {role} can't ")
+      })
+    }
   })
 }
 
