@@ -27,6 +27,7 @@
 13. A second return is joined to the first at both ends of its cable.
 14. With the same sizes, doubling the return never makes a fitting lose more.
 15. With `power`, a run never exits with 0 while a used cable has `cores` but no `size`.
+16. No live wire has the return's color.
 
 ## Other rules
 - Routing looks first for the fewest missing conductors, and then for the least wire. Both are
@@ -61,8 +62,10 @@
   cores.
 - A short cable is drawn with all that it needs, and its highest-numbered cores are the missing ones.
 - A wire's color goes by its job, so a core of another color is taken to be sleeved. `grey` and
-  `purple` are accepted too. Two jobs may share a color, but none may share the protective one's,
-  even on an unearthed supply.
+  `purple` are accepted too.
+- A refused color is reported at its role's `color` line, or else at that of the return or the
+  protective conductor that it clashes with. The drawing's key lists the links' colors even on a
+  boat that has no links, where one may be the return's.
 - A plan has one supply and at least one lamp. It's refused, at the first mistake that's found, if
   a switch works no lamp, or if no cables lead from the supply to a lamp or a switch.
 - Names are case-sensitive. Boxes, cables, switches and lamps each have their own, so a lamp may

@@ -82,7 +82,12 @@ Meters, volts and watts are from 0.01 to 10,000, with at most two decimals. A fu
 and a drop at most 100.
 
 A color is black, brown, gray, white, red, orange, yellow, green, blue, light-blue, dark-blue,
-turquoise, violet, pink or tan, or two of those for a striped wire.
+turquoise, violet, pink or tan, or two of those for a striped wire, in either order. Live roles may
+share a color, but a plan is refused if its colors could mislead you. Those that you didn't give
+count too.
+- `feed`, `switched`, `link-a` and `link-b` can't have the return's color. The links count only if
+  some lamp has two or more switches. Then `color return black` needs another color for `link-a`.
+- No other role can have the protective conductor's color, even on an unearthed supply.
 
 Makers label their switches differently, so go by the contacts in the drawing. A solid contact is
 closed as the switch is drawn, and a dashed one closes when it's flipped. The command doesn't choose
@@ -220,8 +225,9 @@ plan gets a wiring and sizes that pass is only tested.
 - *The exit code* isn't 0 if a cable has too few cores. Nor is it if the figures that were worked
   out make a used cable too thin, a fitting too dim or the fuse overloaded. With `power`, it's
   only 0 if each used cable that has `cores` also has a `size` that takes the fuse.
-- *Colors.* No other wire has the protective conductor's color, or its two colors swapped. Only
-  those count as a clash, so a plain green feed is allowed beside a green/yellow earth.
+- *Colors.* No other wire has the protective conductor's color, or its two colors swapped, and no
+  live wire has the return's. Only those count as a clash, so a plain green feed is allowed beside a
+  green/yellow earth.
 - *Files.* The only file that's saved is the one given to `--svg`. Unless its name ends in `.svg`,
   it was first found to be missing, empty or not a regular file, though another program could fill
   it between that look and the save. A run that exits with 2 saves nothing.

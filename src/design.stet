@@ -12,6 +12,7 @@ pub fn design(plan: Plan) -> Wiring {
   claim is_faithful(result)
   claim joins_second_returns(result)
   claim result.is_sized_as_planned()
+  claim if plan.role_like_return() is none { has_distinct_return(result.plan) }
 
   var wiring = connect(routing.route(plan))
   wiring.boxes = wiring.boxes.map(box => untangle(wiring, box))
@@ -23,7 +24,11 @@ pub fn design(plan: Plan) -> Wiring {
 }
 
 // Routing may change the order of a lamp's switches, and nothing else.
-fn is_same_boat(listed: Plan, routed: Plan) -> Bool { unordered(listed) == unordered(routed) }
+fn is_same_boat(listed: Plan, routed: Plan) -> Bool {
+  claim if result and listed.role_like_return() is none { has_distinct_return(routed) }
+
+  unordered(listed) == unordered(routed)
+}
 
 fn unordered(take plan: Plan) -> Plan {
   for edit lamp in plan.lamps {

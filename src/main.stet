@@ -65,7 +65,7 @@ fn refuse_to_overwrite(what: Str, file: cli.File) -> Problem {
 }
 
 fn save_drawing(wiring: Wiring, file: cli.File, plan: cli.FileOrDash) {
-  proved require is_faithful(wiring)
+  proved require is_faithful(wiring), has_distinct_return(wiring.plan)
 
   {
     if would_overwrite(file.path(), plan.path() else "/dev/stdin") {
@@ -90,10 +90,6 @@ fn run(options: Options) {
   claim design.design.calls.size <= 1
   claim before report.report(shown) { design(_) returned shown }
   claim before sheet.draw(shown) { design(_) returned shown }
-
-  // No wire in it could be taken for the return.
-  claim before report.report(shown) { has_distinct_return(shown.plan) }
-  claim before sheet.draw(shown) { has_distinct_return(shown.plan) }
 
   // It only succeeds if no cable lacks a core.
   claim if succeeds {

@@ -87,6 +87,8 @@ fn Names.find(self, name: Str, line: Line) -> Size {
 }
 
 pub fn read(text: Str) -> Plan {
+  claim if succeeds { result.role_like_return() is none }
+
   lines = split_lines(text)
   boxes = read_boxes(lines)
   power = read_power(lines)
@@ -97,7 +99,7 @@ pub fn read(text: Str) -> Plan {
 
   // allow(slow-guard): The guard looks at the one starting box.
   site = Site { boxes, is_supplied: routes.graph.reached([supply.box]) }
-  Plan {
+  plan = Plan {
     boxes: boxes.positions.keys(),
     supply,
     colors: read_colors(lines),
@@ -106,6 +108,15 @@ pub fn read(text: Str) -> Plan {
     power,
     doubles_return: read_doubling(lines),
   }
+
+  if plan.role_like_return() is some(role) {
+    fail Mistake {
+      line: color_line(lines, role) else color_line(lines, :supply_return),
+      message: "{role.label} can't have the color of the return",
+    }
+  }
+
+  plan
 }
 
 fn read_boxes(lines: [Line]) -> Names {
@@ -164,8 +175,13 @@ fn read_doubling(lines: [Line]) -> Bool {
   true
 }
 
+// The number of the line that gives this role its color, or none if it has its usual one.
+fn color_line(lines: [Line], role: Role) -> Int? {
+  lines.first_where(line => line.keyword == :color and line.words.first() == role.label)?.number
+}
+
 fn read_colors(lines: [Line]) -> Colors {
-  var chosen = Map<Role, Insulation>(), line_of = Map<Role, Int>()
+  var chosen = Map<Role, Insulation>()
   for line in lines.filter(line => line.keyword == :color) {
     [role_word, color_word] = line.words else fail line.malformed()
     role = Role.all.first_where(role => role.label == role_word)
@@ -176,13 +192,11 @@ fn read_colors(lines: [Line]) -> Colors {
       known = Color.all.map(color => color.label).join(", ")
       fail line.mistake("a color is one of {known}, or two as in green/yellow")
     }
-
-    line_of[role] = line.number
   }
 
   Colors(chosen) catch clash {
     fail Mistake {
-      line: line_of.get(clash.role) else line_of.get(:protective),
+      line: color_line(lines, clash.role) else color_line(lines, :protective),
       message: "{clash.role.label} can't have the color of the protective conductor",
     }
   }

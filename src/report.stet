@@ -1,7 +1,7 @@
 // The lists that the command prints.
 import unicode
 import ./circuit { Net, Place }
-import ./design { is_faithful }
+import ./design { has_distinct_return, is_faithful }
 import ./fill { Core, Fill, has_core, shortage }
 import ./losses { is_at_most_percent, percent_lost, volts_lost }
 import ./plan { Cable, Cores, Plan }
@@ -318,7 +318,7 @@ fn Table.section(self) -> Text {
 }
 
 pub fn report(wiring: Wiring) -> Text {
-  proved require is_faithful(wiring)
+  proved require is_faithful(wiring), has_distinct_return(wiring.plan)
 
   plan = wiring.plan
   var sections: List<Text> = [cable_table(wiring).section(), section("Lamps", lamp_table(plan))]

@@ -4,7 +4,7 @@ import markup
 import unicode
 import ./box_drawing { Columns, draw_box, draw_wire, text_width }
 import ./colors { Role }
-import ./design { is_faithful }
+import ./design { has_distinct_return, is_faithful }
 import ./report { Row, Table, cable_table, power_tables }
 import ./wiring { Wiring }
 
@@ -102,7 +102,7 @@ fn key_panel(wiring: Wiring) -> Panel {
 }
 
 pub fn draw(wiring: Wiring) -> Text {
-  proved require is_faithful(wiring)
+  proved require is_faithful(wiring), has_distinct_return(wiring.plan)
 
   columns = Columns(wiring)
   cables = table_panel(cable_table(wiring))
