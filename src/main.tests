@@ -210,6 +210,35 @@ test "a live wire can't have the return's color, even by default or swapped" wit
   })
 }
 
+test "only a protective wire can be green or green/yellow, on any supply" with scenarios {
+  striped = """
+    box panel bow
+    supply in panel
+    color protective green
+    color feed green/yellow
+    cable A from panel to bow
+    switch s in panel
+    lamp tunnel in bow by s
+    """
+  unearthed = """
+    box panel bow
+    supply in panel unearthed
+    color feed yellow
+    color switched green/white
+    color return green
+    cable A from panel to bow
+    switch s in panel
+    lamp tunnel in bow by s
+    """
+  reserved = "can't be green or green/yellow, which only a protective conductor may be"
+  with_tool(() => {
+    expect run_command("-", input: striped) == refusal("line 4: feed {reserved}")
+    expect run_command("-", input: unearthed) == refusal("line 5: return {reserved}")
+    expect run_command("-", input: "{hall}\ncolor feed green")
+      == refusal("line 10: feed {reserved}")
+  })
+}
+
 const palette: List<Text> = [
   "brown", "blue", "orange", "black", "gray", "yellow", "green", "green/yellow", "yellow/green",
   "green/white", "white/green", "blue/white", "white/blue",
