@@ -125,3 +125,11 @@ pub fn Colors.of_net(self, net: Net) -> Insulation { @of_role(role_of(net)) }
 pub proof fn only_protective_wires_look_protective(colors: Colors, net: Net) {
   claim colors.of_net(net).looks_like(colors.of_net(:protective)) == (net == :protective)
 }
+
+// Whatever the plan says, anyone takes a wire for an earth if it has green and at most yellow too.
+pub proof fn only_protective_wires_look_earthed(colors: Colors, net: Net) {
+  spec shown = [colors.of_net(net).base, colors.of_net(net).stripe]
+  claim if shown.has(:green) and shown.all(color => color is :green | :yellow) {
+    net == :protective
+  }
+}

@@ -253,6 +253,7 @@ fn misleading_roles(colors: Map<Text, Text>, wired: [Text]) -> List<(Text, Text)
   for role, color in colors {
     if role == "protective" { continue }
     if look_alike(color, colors["protective"]) { found.push((role, "protective")) }
+    if color is "green" | "green/yellow" | "yellow/green" { found.push((role, role)) }
     if role != "return" and wired.has(role) and look_alike(color, colors["return"]) {
       found.push((role, "return"))
     }
