@@ -87,7 +87,9 @@ share a color, but a plan is refused if its colors could mislead you. Those that
 count too.
 - `feed`, `switched`, `link-a` and `link-b` can't have the return's color. The links count only if
   some lamp has two or more switches. Then `color return black` needs another color for `link-a`.
-- No other role can have the protective conductor's color, even on an unearthed supply.
+- Only `protective` can be plain green or green/yellow, and no other role can have its color. That
+  goes for every role on any boat, even with an unearthed supply. Plain yellow and other stripes are
+  fine.
 
 Makers label their switches differently, so go by the contacts in the drawing. A solid contact is
 closed as the switch is drawn, and a dashed one closes when it's flipped. The command doesn't choose
@@ -226,8 +228,8 @@ plan gets a wiring and sizes that pass is only tested.
   out make a used cable too thin, a fitting too dim or the fuse overloaded. With `power`, it's
   only 0 if each used cable that has `cores` also has a `size` that takes the fuse.
 - *Colors.* No other wire has the protective conductor's color, or its two colors swapped, and no
-  live wire has the return's. Only those count as a clash, so a plain green feed is allowed beside a
-  green/yellow earth.
+  live wire has the return's. Only a protective wire is plain green or green/yellow. Only those count
+  as a clash, so a light-blue feed is allowed beside a blue return.
 - *Files.* The only file that's saved is the one given to `--svg`. Unless its name ends in `.svg`,
   it was first found to be missing, empty or not a regular file, though another program could fill
   it between that look and the save. A run that exits with 2 saves nothing.

@@ -32,6 +32,8 @@ pub data Insulation { base: Color, stripe: Color }
 
 fn plain(color: Color) -> Insulation { Insulation { base: color, stripe: color } }
 
+const green_yellow = Insulation { base: :green, stripe: :yellow }
+
 // Reads "brown" or "green/yellow".
 pub fn Insulation.parse(word: Str) -> Insulation? {
   (base, stripe) = word.cut('/')
@@ -79,7 +81,7 @@ table usual(role: Role) -> Insulation {
   :switched      => plain(:orange)
   :link_a        => plain(:black)
   :link_b        => plain(:gray)
-  :protective    => Insulation { base: :green, stripe: :yellow }
+  :protective    => green_yellow
 }
 
 fn chosen_or_usual(chosen: Map<Role, Insulation>, role: Role) -> Insulation {
@@ -89,20 +91,29 @@ fn chosen_or_usual(chosen: Map<Role, Insulation>, role: Role) -> Insulation {
 pub type Colors { chosen: Map<Role, Insulation> }
   // No other wire can be mistaken for a protective one.
   claim every role in Role.all { not is_mistakable(@chosen, role) }
+  claim every role in Role.all { not has_earth_colors(@chosen, role) }
 
 fn is_mistakable(chosen: Map<Role, Insulation>, role: Role) -> Bool {
   role != :protective
     and chosen_or_usual(chosen, role).looks_like(chosen_or_usual(chosen, :protective))
 }
 
-pub data LooksProtective { role: Role }
+// These are kept for the protective conductor even if the plan gives it another color.
+fn has_earth_colors(chosen: Map<Role, Insulation>, role: Role) -> Bool {
+  color = chosen_or_usual(chosen, role)
+  role != :protective and (color == plain(:green) or color.looks_like(green_yellow))
+}
+
+pub type Clash = with_protective(Role) | with_earth_colors(Role)
 
 // A role that wasn't chosen has its usual color.
 pub fn Colors.new(take chosen: Map<Role, Insulation>) -> Colors {
   // It refuses only colors that clash, and keeps those that it accepts.
   claim fails == any role: Role {
     role != :protective
-      and chosen_or_usual(old chosen, role).looks_like(chosen_or_usual(old chosen, :protective))
+      and [chosen_or_usual(old chosen, :protective), plain(:green), green_yellow].any(
+        reserved => chosen_or_usual(old chosen, role).looks_like(reserved)
+      )
   }
 
   claim if succeeds {
@@ -112,7 +123,11 @@ pub fn Colors.new(take chosen: Map<Role, Insulation>) -> Colors {
   }
 
   for role in Role.all {
-    if is_mistakable(chosen, role) { fail LooksProtective { role } }
+    if is_mistakable(chosen, role) { fail Clash.with_protective(role) }
+  }
+
+  for role in Role.all {
+    if has_earth_colors(chosen, role) { fail Clash.with_earth_colors(role) }
   }
 
   Colors { chosen }

@@ -195,9 +195,15 @@ fn read_colors(lines: [Line]) -> Colors {
   }
 
   Colors(chosen) catch clash {
-    fail Mistake {
-      line: color_line(lines, clash.role) else color_line(lines, :protective),
-      message: "{clash.role.label} can't have the color of the protective conductor",
+    fail match clash {
+      :with_protective(role) => Mistake {
+        line: color_line(lines, role) else color_line(lines, :protective),
+        message: "{role.label} can't have the color of the protective conductor",
+      }
+      :with_earth_colors(role) => Mistake {
+        line: color_line(lines, role),
+        message: "{role.label} can't be green or green/yellow, which only a protective conductor may be",
+      }
     }
   }
 }
