@@ -4,6 +4,7 @@ import server/scenarios { CommandResult, read_file, run_command, start_command, 
 import ./bench
 import ./boats
 import ./meter
+import ./model
 
 const hall = """
   box panel ceiling door bed
@@ -133,6 +134,46 @@ test "the list and the drawing say so if there were too many wirings to try" wit
     bench.wire_and_try(cobweb(boxes), ran)
     expect ran.stdout.contains("\n  {remark}\n\nLamps") == has_remark
     expect read_file("web.svg")?.contains(">{remark}</text>") == has_remark
+  })
+}
+
+// `old` makes a ring, and the lamp has too many switches for each order to be tried around one.
+fn six_switches(listed: [Int]) -> Text {
+  """
+    box panel hall aft bow
+    supply in panel unearthed
+    cable A from panel to hall cores 3 length 8
+    cable B from hall to aft cores 4 length 8.5
+    cable C from hall to bow cores 3 length 6
+    cable old from panel to hall cores 2 length 9
+    switch s1 in aft
+    switch s2 in bow
+    switch s3 in hall
+    switch s4 in panel
+    switch s5 in bow
+    switch s6 in bow
+    lamp l in panel by {listed.map(n => "s{n}").join(" ")}
+    """
+}
+
+test "an unneeded cable gets no other flagged, however the switches are listed" with scenarios {
+  set_time_limit(120s)
+  with_tool(() => {
+    for listed in model.every_order([1, 2, 3, 4, 5, 6]) {
+      ran = run_command("-", input: six_switches(listed))
+      expect (listed, ran.exit_code, ran.stderr) == (listed, 0, "")
+      if listed.is_sorted() { bench.wire_and_try(six_switches(listed), ran) }
+    }
+  })
+}
+
+test "standard error says if a flag may only be for want of trying every wiring" with scenarios {
+  (listed, doubt): (List<Int>, Str) =
+    each(([1, 2, 3, 4, 5], ""), ([1, 2, 3, 4, 5, 6], "; another wiring might fit"))
+  plan = six_switches(listed).replace("cores 4", "cores 1").replace("cores 3", "cores 9")
+  with_tool(() => {
+    ran = run_command("-", input: if listed.has(6) { plan } else { plan.replace("switch s6", "#") })
+    expect ran.exit_code == 1 and ran.stderr == "houseboat: too few conductors in B{doubt}\n"
   })
 }
 
