@@ -199,7 +199,8 @@ pub fn check_flags(boat: Boat, listing: Listing, ran: CommandResult, take others
   expect listing.marked_missing == missing
   var complaints = others
   if not short.is_empty() {
-    complaints.insert(0, "too few conductors in {short.join(", ")}")
+    doubt = if ran.stdout.contains("too many wirings") { "; another wiring might fit" } else { "" }
+    complaints.insert(0, "too few conductors in {short.join(", ")}{doubt}")
   }
 
   expect ran.exit_code == u8(not complaints.is_empty())

@@ -58,6 +58,16 @@ fn random_cable(edit rng: random.Rng, id: Int, from: Size, to: Size) -> Cable {
   }
 }
 
+// Adds a cable between any two boxes, which makes a ring.
+pub fn with_another_cable(take plan: Plan, seed: u32) -> Plan {
+  if plan.boxes.size < 2 { return plan }
+  var rng = random.new(seed)
+  ends = rng.sample(List<Size>.filled_by(plan.boxes.size, box => box), 2)
+  id = plan.cables.size
+  plan.cables.push(random_cable(edit rng, id, ends[0], ends[1]))
+  plan
+}
+
 // Adds a fuse and watts that are often too much, and sizes for some of the cables.
 pub fn with_power(take plan: Plan, seed: u32, share_sized: F64 = 0.4) -> Plan {
   var rng = random.new(seed)

@@ -93,6 +93,8 @@ pub spec fn protects_cables_aboard(wiring: Wiring) -> Bool {
   }
 }
 
+const might_fit = "another wiring might fit"
+
 // What standard error says of each kind of flag that was raised.
 pub fn complaints(wiring: Wiring) -> List<Text> {
   claim if result.is_empty() {
@@ -101,6 +103,11 @@ pub fn complaints(wiring: Wiring) -> List<Text> {
 
   claim if result.is_empty() { meets_its_ratings(wiring) }
   claim if result.is_empty() and wiring.is_sized_as_planned() { protects_cables_aboard(wiring) }
+
+  // Nobody is told that a cable has too few as if that were sure, unless every wiring was tried.
+  claim every id in 0..wiring.plan.cables.size {
+    if lacks_a_core(wiring, id) { wiring.is_best or result.has(might_fit) }
+  }
 
   var found = List<Text>()
   short = short_cables(wiring)

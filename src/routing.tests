@@ -319,6 +319,22 @@ test "a boat with rings that has just enough cores is never flagged as its best"
   expect not routed.is_best or report.short_cables(connect(routed)) == []
 }
 
+// Many of these have too many wirings to try, so the seeds are fixed: no search fits every boat.
+test "these boats with just enough cores still fit when they're given one more cable" {
+  set_time_limit(120s)
+  (count, max_lamps, max_boxes, max_rings) = each((600, 1, 9, 0), (300, 4, 9, 2), (30, 10, 30, 1))
+  var flagged = List<u32>(), cut_short = 0
+  for seed in u32(0)..u32(count) {
+    boat = boats.random_boat(seed, max_lamps, max_switches: 8, max_boxes, max_rings)
+    plan = boats.with_another_cable(fitted_tightly(boat, seed), seed)
+    routed = route(boats.with_power(plan, seed))
+    if not report.short_cables(connect(routed)).is_empty() { flagged.push(seed) }
+    cut_short += Int(not routed.is_best)
+  }
+
+  expect flagged == [] and cut_short > count / 5
+}
+
 // On the listed seeds, a lamp is reordered and later has no need to be.
 test "without the search too, a lamp is only reordered if its listed order is worse" {
   seeds = List.filled_by(60, seed => u32(seed)) + [478, 1042, 1189]
