@@ -28,6 +28,8 @@
 14. With the same sizes, doubling the return never makes a fitting lose more.
 15. With `power`, a run never exits with 0 while a used cable has `cores` but no `size`.
 16. No live wire has the return's color, and only a protective one is green or green/yellow.
+17. If a cable is `TOO FEW` and there were too many wirings to try, standard error says that another
+    wiring might fit.
 
 ## Other rules
 - Routing looks first for the fewest missing conductors, and then for the least wire. Both are

@@ -33,9 +33,11 @@ then don't cancel, which can turn a compass or, with AC, heat the steel between 
 doesn't point this out. A plan with no ring and no such pair of cables avoids it.
 
 If a boat has too many wirings to try them all, a line below the table of cables says so. The wiring
-still works, but another might take less, or fit a cable that was flagged. That's rare on a boat of
-30 boxes with no rings in its routes. It's likely with several rings, with a ring and tight cables
-or long chains of switches, or with well over a hundred boxes.
+still works, but another might take less. That's rare on a boat of 30 boxes with no rings in its
+routes. It's likely with several rings, with a ring and tight cables or long chains of switches, or
+with well over a hundred boxes. Before it flags a cable on such a boat, the command tries many random
+changes, which nearly always find a fit if there is one. If a cable is still `TOO FEW`, standard
+error adds `another wiring might fit`.
 
 If FILE is a regular file that isn't empty, `--svg FILE` replaces it only if the name as you give it
 ends in `.svg`, in capitals or not. Otherwise the command exits with 2, prints no list and leaves
@@ -214,6 +216,7 @@ plan gets a wiring and sizes that pass is only tested.
   - Protective cores and earth terminals are connected only to each other. On an earthed supply, the
     earth reaches each switch and fitting.
 - *Too few cores.* A cable is found to have too few exactly when a wire needs a core that it lacks.
+  If the search didn't finish, the complaints then include that another wiring might fit.
 - *A second return* takes a cable's first idle numbered core, and only if the cable lacks nothing.
   It changes neither what the cable needs nor whether it has too few. That each cable gets one when
   it should is only tested.
@@ -257,11 +260,12 @@ contacts in `has_contact` (src/circuit.stet).
 - *That the wiring is the best.* It's compared with models that try everything. With no rings, those
   cover seven lamps of three switches, or two of seven. With rings, they cover four lamps of two
   switches, two of three, or one of five. Boats of up to 30 boxes and no rings are also given just
-  enough cores, and have to fit. Of the search itself, only one step in its estimate of costs is
-  proved.
+  enough cores, and have to fit. So do 930 such boats, with and without rings, that are then given
+  one more cable. Of the search itself, only one step in its estimate of costs is proved.
 - *Sorting the wires.* It doesn't try everything, but finds the fewest crossings for each small box
   in the tests.
 
 A boat of 30 boxes takes about 0.1 s, or 0.2 s with rings and tight cables. Long chains of switches
-and cables that are too small make that 1.5 s, and up to half a minute for 120 to 300 boxes. Sizing
-adds up to about half a second for 30 boxes, and 13 s for 300 boxes with 6,000 fittings.
+and cables that are too small make that 1.5 s, and up to half a minute for 120 to 300 boxes. The
+random changes add up to about half a second. Sizing adds as much for 30 boxes, and 13 s for 300
+boxes with 6,000 fittings.

@@ -111,7 +111,10 @@ pub fn complaints(wiring: Wiring) -> List<Text> {
 
   var found = List<Text>()
   short = short_cables(wiring)
-  if not short.is_empty() { found.push("too few conductors in {short.join(", ")}") }
+  if not short.is_empty() {
+    found.push("too few conductors in {short.join(", ")}")
+    if not wiring.is_best { found.push(might_fit) }
+  }
 
   sizing = wiring.sizing else return found
   thin = thin_cables(wiring, sizing)

@@ -2,7 +2,8 @@
 //
 // It lays each lamp in turn, and then takes up parts and lays them again for as long as that helps.
 // That gives the search in wirings.stet a good cost to beat, and a wiring to fall back on. Both
-// look first for the fewest missing conductors, and then for the least wire.
+// look first for the fewest missing conductors, and then for the least wire. If the search can't
+// finish and conductors are still missing, it tries random changes too.
 import graph
 import random
 import ./choice { Budget }
@@ -95,10 +96,10 @@ fn Router.cost(self) -> Cost {
   total
 }
 
-// Replaces the runs at these positions by runs for these legs, if that lowers the cost. `saving` is
-// what the change would save apart from the cables.
-fn Router.try_instead(edit self, positions: [Int], legs: [Leg], saving: Cost = Cost {}) -> Bool {
-  before = @cost().plus(saving)
+// Replaces the runs at these positions by runs for these legs, if that lowers the cost. `slack` is
+// what the change is worth apart from the cables.
+fn Router.try_instead(edit self, positions: [Int], legs: [Leg], slack: Cost = Cost {}) -> Bool {
+  before = @cost().plus(slack)
   old_runs = positions.map(at => @runs[at])
   for run in old_runs { @take_up(run) }
   new_runs = legs.map(leg => @lay_cheapest(leg))
@@ -150,12 +151,16 @@ fn Router.lay_in_order(edit self) {
   for at in 0..@runs.size { @lay_at(at) }
 }
 
+fn Router.scramble_lengths(edit self, edit rng: random.Rng) {
+  for edit load in @loads { load.tariff.length = rng.between(1, 1000) }
+}
+
 // Lays the legs in a random order, and by random lengths, so that long ways are tried too.
 fn Router.lay_at_random(edit self, edit rng: random.Rng) {
   var order = List.filled_by(@runs.size, at => at)
   rng.shuffle(edit order)
   lengths = @loads.map(load => load.tariff.length)
-  for edit load in @loads { load.tariff.length = rng.between(1, 1000) }
+  @scramble_lengths(edit rng)
   for at in order { @lay_at(at) }
   for id, edit load in @loads { load.tariff.length = lengths[id] }
 }
@@ -219,6 +224,56 @@ fn start_afresh(plan: Plan, take best: Attempt) -> Attempt {
   best
 }
 
+// The work of laying a leg, apart from looking at each box and cable.
+const leg_steps = 30
+
+// Reverses a stretch of one lamp's chain, and lays it again by random lengths, often with a few
+// other lamps that may be in its way. A change for the worse is sometimes kept, since the way to a
+// fit can lead through wirings that lack more.
+fn Attempt.stir(edit self, edit rng: random.Rng, edit budget: Budget) {
+  var ids = List.filled_by(@plan.lamps.size, id => id), count = 1, slack = Cost {}
+  while count < ids.size and rng.chance(0.5) { count += 1 }
+  while rng.chance(0.15) { slack.missing += 1 }
+  ids = rng.sample(ids, count)
+
+  var lamp = copy @plan.lamps[ids[0]]
+  (a, b) = (rng.below(lamp.switches.size), rng.below(lamp.switches.size))
+  lamp.switches[min(a, b)..=max(a, b)].reverse()
+
+  others = ids[1..].flat_map(id => @router.positions_of(id))
+  var legs = legs_of(ids[0], lamp.switches, lamp.boxes, @plan.supply.box)
+  legs.extend(others.map(at => @router.runs[at].leg))
+  rng.shuffle(edit legs)
+
+  steps_per_leg = @plan.boxes.size + @plan.cables.size + leg_steps
+  budget.spend(legs.size * steps_per_leg + count * @router.runs.size)
+  @router.scramble_lengths(edit rng)
+  if @router.try_instead(@router.positions_of(ids[0]) + others, legs, slack) {
+    @plan.lamps[ids[0]] = lamp
+  }
+}
+
+// Stirring gets this many budgets, which take about half a second.
+const stir_effort = 10
+
+// If the budget runs out first, it returns the wiring that lacked the fewest conductors.
+fn stir_until_it_fits(take best: Attempt, budget: Budget) -> Attempt {
+  var stirred = copy best, rng = random.new(1), left = Budget { steps: stir_effort * budget.steps }
+  var fewest = best.router.cost().missing, found: Laying? = none
+  while fewest > 0 {
+    stirred.stir(edit rng, edit left) catch _ { break }
+    missing = stirred.router.cost().missing
+    if missing < fewest {
+      fewest = missing
+      found = Laying { plan: stirred.plan, runs: stirred.router.runs }
+    }
+  }
+
+  // The stirred copy's lengths are scrambled, so its runs are laid anew to go by the true ones.
+  better = Attempt(found else return best)
+  better.router.improve(better.plan)
+}
+
 // `plan` has each lamp's switches in their order from the feed, `runs` has each of its legs, and
 // `fills` has an item for each of its cables. If it `is_best`, no other wiring costs less.
 // Otherwise there were too many to try.
@@ -234,6 +289,7 @@ pub fn route(plan: Plan, budget: Budget = usual_budget) -> Routed {
   if finding.better is some(laying) { best = Attempt(laying) }
   if not finding.is_settled {
     best = start_afresh(plan, best.router.improve(best.plan))
+    best = stir_until_it_fits(best, budget)
     best.relist(plan)
   }
 
