@@ -280,6 +280,20 @@ test "only a protective wire can be green or green/yellow, on any supply" with s
   })
 }
 
+test "a cable can't be named supply" with scenarios {
+  plan = """
+    box panel bow
+    supply in panel
+    switch s in panel
+    lamp tunnel in bow by s
+    cable supply from panel to bow cores 2+E
+    """
+  with_tool(() => {
+    expect run_command("-", input: plan)
+      == refusal("line 5: a cable can't be named 'supply', which is the supply's own name")
+  })
+}
+
 const palette: List<Text> = [
   "brown", "blue", "orange", "black", "gray", "yellow", "green", "green/yellow", "yellow/green",
   "green/white", "white/green", "blue/white", "white/blue",
