@@ -294,6 +294,26 @@ test "a cable can't be named supply" with scenarios {
   })
 }
 
+// A name could only be mistaken for something else that the list says, so he tries each of its
+// words.
+test "whatever a cable is named, no two ends in a box are listed alike" with scenarios {
+  with_tool(() => {
+    words = run_command("hall").stdout.words().map(word => Text(word))
+    names = Set.of(words + words.map(word => Text(word.cut(':').0)) + ["Supply", "supply2"])
+    for name in names.keys().filter(name => name is not "B" | "C" | "D") {
+      ran = run_command("-", input: hall.replace("cable A", "cable {name}"))
+      if ran.exit_code == 2 {
+        expect name == "supply"
+        continue
+      }
+
+      ends =
+        bench.read_listing(ran.stdout, bench.read_boat(hall)).joints.flat_map(joint => joint.ends)
+      expect (name, Set.of(ends).size) == (name, ends.size)
+    }
+  })
+}
+
 const palette: List<Text> = [
   "brown", "blue", "orange", "black", "gray", "yellow", "green", "green/yellow", "yellow/green",
   "green/white", "white/green", "blue/white", "white/blue",
