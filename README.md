@@ -72,7 +72,7 @@ refused. Inside a comment, `#` is free.
 |-|-|
 | `box NAME...` | Junction, switch and lamp boxes. |
 | `supply in BOX [unearthed]` | `unearthed` is for a supply with no protective conductor, such as a battery. |
-| `cable NAME from BOX to BOX [cores N+E] [length METERS] [size MM2]` | A cable route. `3+E` is three cores and a protective one, and `3` has no protective one. Leave `cores` out to be told what to buy. `size` needs `power`, and is for all its cores. |
+| `cable NAME from BOX to BOX [cores N+E] [length METERS] [size MM2]` | A cable route, with any name but `supply`. `3+E` is three cores and a protective one, and `3` has no protective one. Leave `cores` out to be told what to buy. `size` needs `power`, and is for all its cores. |
 | `switch NAME in BOX` | The command chooses its kind: one-way, two-way or intermediate. |
 | `lamp NAME in BOX... by SWITCH...` | A lamp, with a fitting in each box, and the switches that work it. |
 | `power VOLTS fuse AMPS [drop PERCENT]` | Once at most. The allowed drop is 3% unless you give it. Each cable then needs a length, and each lamp its watts. |

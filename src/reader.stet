@@ -226,6 +226,12 @@ fn read_cables(lines: [Line], boxes: Names, power: Power?) -> List<Cable> {
 
 fn read_cable(line: Line, boxes: Names) -> Cable {
   [name, "from", from_name, "to", to_name, ..] = line.words else fail line.malformed()
+
+  // The list couldn't tell its cores from the supply's terminals.
+  if name == "supply" {
+    fail line.mistake("a cable can't be named 'supply', which is the supply's own name")
+  }
+
   from = boxes.find(from_name, line)
   to = boxes.find(to_name, line)
   if from == to { fail line.mistake("a cable has to join two different boxes") }
