@@ -1,9 +1,7 @@
 # Notes
 
 ## Open questions about the spec
-- Should `double return` ever take a protective core? On an unearthed supply nothing is connected to
-  one, so it's idle by the ticket's words. But rule 3 says that it's never borrowed, so only a
-  numbered core is taken, and a `2+E` cable that needs 2 keeps its single return.
+None.
 
 ## Rules that must always hold
 1. Flipping any switch of a lamp changes that lamp and no other, however the other switches stand.

@@ -27,6 +27,8 @@ other circuit is tried, though one can sometimes save a core. Among the orders o
 the ways along the cables, the command chooses the wiring that lacks the fewest conductors, and of
 those the one with the least wire.
 
+**In a crowded box, the drawn wires can hide each other.** Go by the list there.
+
 **Take care on a steel hull or near a compass.** On a ring, or where two cables join the same boxes,
 a lamp's current may go out by one cable and come back by another. The magnetic fields of the two
 then don't cancel, which can turn a compass or, with AC, heat the steel between them. The list
@@ -245,7 +247,7 @@ contacts in `has_contact` (src/circuit.stet).
 - *Reading the plan, putting each device and cable in its boxes, and the printed list.* A simulated
   electrician wires random boats from just the plan's text and the list, with his own table of
   contacts. He checks each flag, color and label, which returns are doubled and the exit code, and
-  tries the switches.
+  tries the switches. Plans with random colors have to be refused just if those would mislead.
 - *Each current's way, the table of sizes, and the printed Sizes, Drops and Fuse.* He also follows
   each lit fitting's current through his wires, with the switches in several positions, and does the
   sums.

@@ -1,5 +1,8 @@
 # Reviews
 
+The owner has since answered all eleven questions. The program now refuses or flags the cases in 3,
+8 and 9, and searches further for 10. It stays as it was for the others, and README.md warns of 11.
+
 ## 2027-01-09, after `double return`
 **No bug was found.**
 
