@@ -37,9 +37,9 @@ doesn't point this out. A plan with no ring and no such pair of cables avoids it
 If a boat has too many wirings to try them all, a line below the table of cables says so. The wiring
 still works, but another might take less. That's rare on a boat of 30 boxes with no rings in its
 routes. It's likely with several rings, with a ring and tight cables or long chains of switches, or
-with well over a hundred boxes. Before it flags a cable on such a boat, the command tries many random
-changes, which nearly always find a fit if there is one. If a cable is still `TOO FEW`, standard
-error adds `another wiring might fit`.
+with well over a hundred boxes. Before it flags a cable on such a boat, the command tries many
+random changes. Those seldom miss a fit on a small boat, but sometimes do on one of 30 boxes with no
+cores to spare. So if a cable is still `TOO FEW`, standard error adds `another wiring might fit`.
 
 If FILE is a regular file that isn't empty, `--svg FILE` replaces it only if the name as you give it
 ends in `.svg`, in capitals or not. Otherwise the command exits with 2, prints no list and leaves
@@ -159,8 +159,8 @@ then says so. Others might take less copper, but no single cable could be a size
 
 **A cable with `cores` is taken to be aboard already, so give its `size`.** If it's used and has
 none, its size and the drops are worked out as above, but it's flagged `CHECK: size not given`, and
-its boxes label it as in `check: 4 mm²`. Confirm that the real cable is at least that thick, and then
-give its `size`.
+its boxes label it as in `check: 4 mm²`. Confirm that the real cable is at least that thick, and
+then give its `size`.
 
 **Routing and connections stay as they are,** even where another way would lose less.
 
@@ -218,7 +218,7 @@ plan gets a wiring and sizes that pass is only tested.
   - Protective cores and earth terminals are connected only to each other. On an earthed supply, the
     earth reaches each switch and fitting.
 - *Too few cores.* A cable is found to have too few exactly when a wire needs a core that it lacks.
-  If the search didn't finish, the complaints then include that another wiring might fit.
+  If there were too many wirings to try, it's also said that another might fit.
 - *A second return* takes a cable's first idle numbered core, and only if the cable lacks nothing.
   It changes neither what the cable needs nor whether it has too few. That each cable gets one when
   it should is only tested.
@@ -233,8 +233,8 @@ plan gets a wiring and sizes that pass is only tested.
   out make a used cable too thin, a fitting too dim or the fuse overloaded. With `power`, it's
   only 0 if each used cable that has `cores` also has a `size` that takes the fuse.
 - *Colors.* No other wire has the protective conductor's color, or its two colors swapped, and no
-  live wire has the return's. Only a protective wire is plain green or green/yellow. Only those count
-  as a clash, so a light-blue feed is allowed beside a blue return.
+  live wire has the return's. Only a protective wire is plain green or green/yellow. Shades count as
+  different colors, so a light-blue feed is allowed beside a blue return.
 - *Files.* The only file that's saved is the one given to `--svg`. Unless its name ends in `.svg`,
   it was first found to be missing, empty or not a regular file, though another program could fill
   it between that look and the save. A run that exits with 2 saves nothing.
