@@ -7,7 +7,8 @@ you give it the supply's power, it also works out each lamp's voltage drop and s
     stet build -o tmp/houseboat
     tmp/houseboat examples/kingfisher.plan --svg tmp/kingfisher.svg
 
-That example has one cable that's too small, so the list begins:
+The plan `-` is read from standard input. That example has one cable that's too small, so the list
+begins:
 
     Cables
       cable  from     to           conductors  needs  has  verdict
@@ -25,7 +26,7 @@ connector, `direct` is a wire that goes straight to a terminal, and `C2:3` is co
 A lamp's switches form a chain, with a pair of links that run together from each to the next. No
 other circuit is tried, though one can sometimes save a core. Among the orders of the switches and
 the ways along the cables, the command chooses the wiring that lacks the fewest conductors, and of
-those the one with the least wire.
+those the one with the least wire. A lamp's switches stay as you listed them if no order is better.
 
 **In a crowded box, the drawn wires can hide each other.** Go by the list there.
 
