@@ -3,20 +3,9 @@ import random
 import server/scenarios { CommandResult, read_file, run_command, start_command, write_file }
 import ./bench
 import ./boats
+import ./end_to_end/plans { aboard, hall, tunnel }
 import ./meter
 import ./model
-
-const hall = """
-  box panel ceiling door bed
-  supply in panel
-  cable A from panel to ceiling cores 3+E
-  cable B from ceiling to door cores 3+E
-  cable C from ceiling to bed
-  cable D from panel to bed length 50
-  switch entry in door
-  switch bedside in bed
-  lamp hall in ceiling by entry bedside
-  """
 
 fn with_tool(scene: fn()) {
   scenarios.run(main, autostart: false, files: [("hall", hall)], scene)
@@ -194,27 +183,17 @@ test "a plan that can't be read exits with 2" with scenarios {
 }
 
 test "power needs each cable's length, and watts need power" with scenarios {
-  lamp = "switch s in panel\nlamp l in bow by s\nwatts l 10\n"
-  unmeasured = "power 12 fuse 10\ncable A from panel to bow size 1.5\n"
-  unpowered = "cable A from panel to bow length 3\n"
+  unmeasured = tunnel(["power 12 fuse 10"], "size 1.5", watts: "10", is_earthed: true)
+  unpowered = tunnel([], "length 3", watts: "10", is_earthed: true)
   with_tool(() => {
-    expect run_command("-", input: "box panel bow\nsupply in panel\n{unmeasured}{lamp}")
+    expect run_command("-", input: unmeasured)
       == refusal("line 4: with power, the cable 'A' needs a length")
-    expect run_command("-", input: "box panel bow\nsupply in panel\n{unpowered}{lamp}")
-      == refusal("line 6: watts need a power line")
+    expect run_command("-", input: unpowered) == refusal("line 6: watts need a power line")
   })
 }
 
 test "only the return can be doubled, and only once" with scenarios {
-  plan = """
-    box a b
-    supply in a
-    double return
-    cable A from a to b cores 3+E
-    switch s in a
-    lamp l in b by s
-
-    """
+  plan = tunnel(["double return"], "cores 3+E", is_earthed: true)
   with_tool(() => {
     expect run_command("-", input: "{plan}double return\n")
       == refusal("line 7: the plan already doubles the return")
@@ -234,15 +213,7 @@ test "a live wire can't have the return's color, even by default or swapped" wit
     switch bed in bed
     lamp cabin in bed by door bed
     """
-  striped = """
-    box panel bow
-    supply in panel
-    color switched white/blue
-    color return blue/white
-    cable A from panel to bow
-    switch s in panel
-    lamp tunnel in bow by s
-    """
+  striped = tunnel(["color switched white/blue", "color return blue/white"], is_earthed: true)
   clash = "can't have the color of the return"
   with_tool(() => {
     expect run_command("-", input: two_way) == refusal("line 4: link-a {clash}")
@@ -252,25 +223,8 @@ test "a live wire can't have the return's color, even by default or swapped" wit
 }
 
 test "only a protective wire can be green or green/yellow, on any supply" with scenarios {
-  striped = """
-    box panel bow
-    supply in panel
-    color protective green
-    color feed green/yellow
-    cable A from panel to bow
-    switch s in panel
-    lamp tunnel in bow by s
-    """
-  unearthed = """
-    box panel bow
-    supply in panel unearthed
-    color feed yellow
-    color switched green/white
-    color return green
-    cable A from panel to bow
-    switch s in panel
-    lamp tunnel in bow by s
-    """
+  striped = tunnel(["color protective green", "color feed green/yellow"], is_earthed: true)
+  unearthed = tunnel(["color feed yellow", "color switched green/white", "color return green"])
   reserved = "can't be green or green/yellow, which only a protective conductor may be"
   with_tool(() => {
     expect run_command("-", input: striped) == refusal("line 4: feed {reserved}")
@@ -281,16 +235,10 @@ test "only a protective wire can be green or green/yellow, on any supply" with s
 }
 
 test "a cable can't be named supply" with scenarios {
-  plan = """
-    box panel bow
-    supply in panel
-    switch s in panel
-    lamp tunnel in bow by s
-    cable supply from panel to bow cores 2+E
-    """
+  plan = tunnel([], "cores 2+E", is_earthed: true, cable_name: "supply")
   with_tool(() => {
     expect run_command("-", input: plan)
-      == refusal("line 5: a cable can't be named 'supply', which is the supply's own name")
+      == refusal("line 3: a cable can't be named 'supply', which is the supply's own name")
   })
 }
 
@@ -363,16 +311,6 @@ test "a plan's colors are refused just if they would mislead" (seed: u32) with s
   })
 }
 
-const tunnel = """
-  box panel bow
-  supply in panel unearthed
-  power 12 fuse 2 drop 3.5
-  cable A from panel to bow size 1.5 cores 2 length 9
-  switch s in panel
-  lamp tunnel in bow by s
-  watts tunnel 24
-  """
-
 fn expect_list(plan: Str, expected: Str, complaint: Str = "") {
   with_tool(() => {
     write_file("boat.plan", plan)
@@ -385,16 +323,7 @@ fn expect_list(plan: Str, expected: Str, complaint: Str = "") {
 }
 
 test "live wires may share a color, and links don't count if no lamp has any" with scenarios {
-  plan = """
-    box panel bow
-    supply in panel unearthed
-    color feed red
-    color return black
-    color switched red
-    cable A from panel to bow cores 2
-    switch s in panel
-    lamp tunnel in bow by s
-    """
+  plan = tunnel(["color feed red", "color return black", "color switched red"], "cores 2")
   expected = """
     Cables
       cable  from   to   conductors  needs  has  verdict
@@ -417,6 +346,7 @@ test "live wires may share a color, and links don't count if no lamp has any" wi
 }
 
 test "a drop and a load that are just at their limits are ok" with scenarios {
+  plan = tunnel(["power 12 fuse 2 drop 3.5"], "size 1.5 cores 2 length 9", watts: "24")
   expected = """
     Cables
       cable  from   to   conductors  needs  has  verdict
@@ -446,7 +376,7 @@ test "a drop and a load that are just at their limits are ok" with scenarios {
       direct  return           blue    A:1, lamp tunnel:N
 
     """
-  expect_list(tunnel, expected)
+  expect_list(plan, expected)
 }
 
 test "a drop counts one link of each pair, and the other lamps in a shared core" with scenarios {
@@ -739,9 +669,9 @@ test "missing cores count as present, and the first of two alike is the smaller"
 }
 
 test "a drop that's only just over its limit is rounded up, and flagged" with scenarios {
-  plan = tunnel.replace("12 fuse 2 drop 3.5", "1200 fuse 2 drop 3.5").replace("24", "2400.01")
+  plan = tunnel(["power 1200 fuse 2 drop 3.5"], "size 1.5 cores 2 length 900", watts: "2400.01")
   with_tool(() => {
-    ran = run_command("-", input: plan.replace("length 9", "length 900"))
+    ran = run_command("-", input: plan)
     expect ran.stdout.contains("\n  tunnel  bow  42.01     3.51  TOO DIM\n")
     expect ran.exit_code == 1
       and ran.stderr == "houseboat: too dim: tunnel; the fuse is overloaded\n"
@@ -791,12 +721,12 @@ test "the list and the drawing say so if there were too many sizes to try" with 
 test "each size takes its largest fuse, and is too thin for any more" with scenarios {
   (size, fuse) =
     each(("0.75", 6), ("1", 8), ("1.5", 12), ("2.5", 17), ("4", 22), ("6", 29), ("10", 40))
-  plan = tunnel.replace("size 1.5", "size {size}").replace("length 9", "length 1")
+  cable = "size {size} cores 2 length 1"
   with_tool(() => {
-    safe = run_command("-", input: plan.replace("fuse 2", "fuse {fuse}"))
+    safe = run_command("-", input: tunnel(["power 12 fuse {fuse} drop 3.5"], cable, watts: "24"))
     expect safe.exit_code == 0 and safe.stdout.contains(" {size}  ok\n")
 
-    thin = run_command("-", input: plan.replace("fuse 2", "fuse {fuse}.01"))
+    thin = run_command("-", input: tunnel(["power 12 fuse {fuse}.01 drop 3.5"], cable, watts: "24"))
     expect thin.exit_code == 1 and thin.stdout.contains(" {size}  TOO THIN\n")
     expect thin.stderr == "houseboat: too thin for the fuse: A\n"
   })
@@ -806,22 +736,12 @@ test "a chosen size is at least 1.5, and takes the fuse" with scenarios {
   (fuse, size) = each(("2", "1.5"), ("12", "1.5"), ("12.01", "2.5"), ("40", "10"), ("54", "16"))
   (cores, exit_code, said) =
     each(("", u8(0), "chosen"), ("cores 2", u8(1), "CHECK: size not given"))
-  plan = tunnel.replace("size 1.5 cores 2", cores).replace("length 9", "length 1")
+  plan = tunnel(["power 12 fuse {fuse} drop 3.5"], "{cores} length 1", watts: "24")
   with_tool(() => {
-    ran = run_command("-", input: plan.replace("fuse 2", "fuse {fuse}"))
+    ran = run_command("-", input: plan)
     expect ran.exit_code == exit_code and ran.stdout.contains(" {size}  {said}\n")
   })
 }
-
-const aboard = """
-  box panel bow
-  supply in panel unearthed
-  power 12 fuse 20
-  cable old from panel to bow cores 2 length 9
-  switch s in panel
-  lamp tunnel in bow by s
-  watts tunnel 24
-  """
 
 test "a cable that's aboard is flagged if its size isn't given" with scenarios {
   expected = """
@@ -853,7 +773,7 @@ test "a cable that's aboard is flagged if its size isn't given" with scenarios {
       direct  return           blue    old:1, lamp tunnel:N
 
     """
-  expect_list(aboard, expected, "size not given for old")
+  expect_list(aboard(), expected, "size not given for old")
 }
 
 test "a cable that's unused or still to be bought needs no size" with scenarios {
@@ -929,8 +849,9 @@ test "a cable that's unused or still to be bought needs no size" with scenarios 
 }
 
 test "a load that's only just over the fuse is rounded up, and flagged" with scenarios {
+  plan = tunnel(["power 12 fuse 2 drop 3.5"], "size 1.5 cores 2 length 1", watts: "24.01")
   with_tool(() => {
-    ran = run_command("-", input: tunnel.replace("24", "24.01").replace("length 9", "length 1"))
+    ran = run_command("-", input: plan)
     expect ran.stdout.contains("\nFuse\n  load 2.01 A, fuse 2.00 A: OVERLOADED\n\nBox panel")
     expect ran.exit_code == 1 and ran.stderr == "houseboat: the fuse is overloaded\n"
   })
@@ -976,23 +897,14 @@ test "an idle core doubles the return, in just the cables that carry it" with sc
 }
 
 test "an idle protective core never doubles the return" with scenarios {
-  plan = tunnel.replace("cores 2", "cores 2+E")
+  plan = tunnel(["power 12 fuse 2 drop 3.5"], "size 1.5 cores 2+E length 9", watts: "24")
   with_tool(() => {
-    expect run_command("-", input: "{plan}\ndouble return") == run_command("-", input: plan)
+    expect run_command("-", input: "{plan}double return") == run_command("-", input: plan)
   })
 }
 
 test "a doubled return loses half as much" with scenarios {
-  plan = """
-    box panel bow
-    supply in panel unearthed
-    power 12 fuse 5
-    double return
-    cable A from panel to bow cores 3 length 9 size 1.5
-    switch s in panel
-    lamp tunnel in bow by s
-    watts tunnel 24
-    """
+  plan = tunnel(["power 12 fuse 5", "double return"], "cores 3 length 9 size 1.5", watts: "24")
   expected = """
     Cables
       cable  from   to   conductors  needs  has  verdict
@@ -1090,16 +1002,8 @@ test "a full cable and one that's to be chosen keep a single return" with scenar
 }
 
 test "a size is chosen by the drop with the return doubled" with scenarios {
-  plan = """
-    box panel bow
-    supply in panel
-    power 12 fuse 10 drop 3.5
-    double return
-    cable A from panel to bow cores 3+E length 12
-    switch s in panel
-    lamp tunnel in bow by s
-    watts tunnel 24
-    """
+  settings: List<Str> = ["power 12 fuse 10 drop 3.5", "double return"]
+  plan = tunnel(settings, "cores 3+E length 12", watts: "24", is_earthed: true)
   expected = """
     Cables
       cable  from   to   conductors  needs  has  verdict
@@ -1195,16 +1099,8 @@ test "a doubled cable can be too thin, and one with too few isn't doubled" with 
 
 test "half of an odd loss is exact" with scenarios {
   // The return loses 0.0175 × 0.01 m × 3 A ÷ 16 ÷ 2, and the switched conductor twice that.
-  plan = """
-    box panel bow
-    supply in panel unearthed
-    power 0.01 fuse 3 drop 0.5
-    double return
-    cable A from panel to bow cores 3 length 0.01 size 16
-    switch s in panel
-    lamp tunnel in bow by s
-    watts tunnel 0.03
-    """
+  settings: List<Str> = ["power 0.01 fuse 3 drop 0.5", "double return"]
+  plan = tunnel(settings, "cores 3 length 0.01 size 16", watts: "0.03")
   with_tool(() => {
     expect run_command("-", input: plan).stdout.contains("  0.01     0.50  ok\n")
     expect run_command("-", input: plan.replace("0.5", "0.49")).stdout.contains("0.50  TOO DIM\n")
@@ -1320,7 +1216,7 @@ test "the drawing lists the cables, and has a key to the colors" with scenarios 
 }
 
 test "the drawing has the sizes, drops and fuse, with their flags in red" with scenarios {
-  plan = tunnel.replace("size 1.5", "size 0.75").replace("fuse 2", "fuse 7").replace("24", "96")
+  plan = tunnel(["power 12 fuse 7 drop 3.5"], "size 0.75 cores 2 length 9", watts: "96")
   with_tool(() => {
     expect run_command("- --svg boat.svg", input: plan).exit_code == 1
     drawing = read_file("boat.svg") else panic("the drawing was saved")
@@ -1338,7 +1234,7 @@ test "the drawing has the sizes, drops and fuse, with their flags in red" with s
 
 test "the drawing doesn't show a size that wasn't given as if it were known" with scenarios {
   with_tool(() => {
-    expect run_command("- --svg boat.svg", input: aboard).exit_code == 1
+    expect run_command("- --svg boat.svg", input: aboard()).exit_code == 1
     drawing = read_file("boat.svg") else panic("the drawing was saved")
     expect drawing.lines()
         .filter(line => line.contains("'flagged'"))
