@@ -1,13 +1,12 @@
 // These tests run the real main on a simulated machine.
-import random
 import server/scenarios { CommandResult, read_file, run_command, start_command, write_file }
 import ./bench
 import ./boats
-import ./end_to_end/plans { aboard, hall, tunnel }
 import ./meter
 import ./model
+import ./end_to_end/plans { aboard, hall, tunnel }
 
-fn with_tool(scene: fn()) {
+pub fn with_tool(scene: fn()) {
   scenarios.run(main, autostart: false, files: [("hall", hall)], scene)
 }
 
@@ -166,152 +165,11 @@ test "standard error says if a flag may only be for want of trying every wiring"
   })
 }
 
-fn refusal(message: Str) -> CommandResult {
+pub fn refusal(message: Str) -> CommandResult {
   CommandResult { exit_code: 2, stderr: "houseboat: {message}\n" }
 }
 
-test "a plan that can't be read exits with 2" with scenarios {
-  with_tool(() => {
-    write_file("binary", [u8(255)])
-    expect run_command("x") == refusal("\"x\": no such file or folder")
-    expect run_command("binary") == refusal("the plan isn't UTF-8 text")
-    expect run_command("-", input: "box a") == refusal("the plan has no supply")
-    expect run_command("-", input: "box a\nsupply in b")
-      == refusal("line 2: there's no box named 'b'")
-    expect run_command("--help").stdout.contains("usage")
-  })
-}
-
-test "power needs each cable's length, and watts need power" with scenarios {
-  unmeasured = tunnel(["power 12 fuse 10"], "size 1.5", watts: "10", is_earthed: true)
-  unpowered = tunnel([], "length 3", watts: "10", is_earthed: true)
-  with_tool(() => {
-    expect run_command("-", input: unmeasured)
-      == refusal("line 4: with power, the cable 'A' needs a length")
-    expect run_command("-", input: unpowered) == refusal("line 6: watts need a power line")
-  })
-}
-
-test "only the return can be doubled, and only once" with scenarios {
-  plan = tunnel(["double return"], "cores 3+E", is_earthed: true)
-  with_tool(() => {
-    expect run_command("-", input: "{plan}double return\n")
-      == refusal("line 7: the plan already doubles the return")
-    expect run_command("-", input: plan.replace("return", "feed"))
-      == refusal("line 3: expected: double return")
-  })
-}
-
-test "a live wire can't have the return's color, even by default or swapped" with scenarios {
-  two_way = """
-    box panel bed
-    supply in panel unearthed
-    color feed red
-    color return black
-    cable A from panel to bed cores 3
-    switch door in panel
-    switch bed in bed
-    lamp cabin in bed by door bed
-    """
-  striped = tunnel(["color switched white/blue", "color return blue/white"], is_earthed: true)
-  clash = "can't have the color of the return"
-  with_tool(() => {
-    expect run_command("-", input: two_way) == refusal("line 4: link-a {clash}")
-    expect run_command("-", input: striped) == refusal("line 3: switched {clash}")
-    expect run_command("-", input: "{hall}\ncolor feed blue") == refusal("line 10: feed {clash}")
-  })
-}
-
-test "only a protective wire can be green or green/yellow, on any supply" with scenarios {
-  striped = tunnel(["color protective green", "color feed green/yellow"], is_earthed: true)
-  unearthed = tunnel(["color feed yellow", "color switched green/white", "color return green"])
-  reserved = "can't be green or green/yellow, which only a protective conductor may be"
-  with_tool(() => {
-    expect run_command("-", input: striped) == refusal("line 4: feed {reserved}")
-    expect run_command("-", input: unearthed) == refusal("line 5: return {reserved}")
-    expect run_command("-", input: "{hall}\ncolor feed green")
-      == refusal("line 10: feed {reserved}")
-  })
-}
-
-test "a cable can't be named supply" with scenarios {
-  plan = tunnel([], "cores 2+E", is_earthed: true, cable_name: "supply")
-  with_tool(() => {
-    expect run_command("-", input: plan)
-      == refusal("line 3: a cable can't be named 'supply', which is the supply's own name")
-  })
-}
-
-// A name could only be mistaken for something else that the list says, so he tries each of its
-// words.
-test "whatever a cable is named, no two ends in a box are listed alike" with scenarios {
-  with_tool(() => {
-    words = run_command("hall").stdout.words().map(word => Text(word))
-    names = Set.of(words + words.map(word => Text(word.cut(':').0)) + ["Supply", "supply2"])
-    for name in names.keys().filter(name => name is not "B" | "C" | "D") {
-      ran = run_command("-", input: hall.replace("cable A", "cable {name}"))
-      if ran.exit_code == 2 {
-        expect name == "supply"
-        continue
-      }
-
-      ends =
-        bench.read_listing(ran.stdout, bench.read_boat(hall)).joints.flat_map(joint => joint.ends)
-      expect (name, Set.of(ends).size) == (name, ends.size)
-    }
-  })
-}
-
-const palette: List<Text> = [
-  "brown", "blue", "orange", "black", "gray", "yellow", "green", "green/yellow", "yellow/green",
-  "green/white", "white/green", "blue/white", "white/blue",
-]
-
-fn look_alike(a: Str, b: Str) -> Bool { Set.of(a.split('/').list()) == Set.of(b.split('/').list()) }
-
-// Each role that he mustn't give its color, and the role whose line counts if it has none itself.
-// `wired` has the roles that the boat's wires have.
-fn misleading_roles(colors: Map<Text, Text>, wired: [Text]) -> List<(Text, Text)> {
-  var found = List<(Text, Text)>()
-  for role, color in colors {
-    if role == "protective" { continue }
-    if look_alike(color, colors["protective"]) { found.push((role, "protective")) }
-    if color is "green" | "green/yellow" | "yellow/green" { found.push((role, role)) }
-    if role != "return" and wired.has(role) and look_alike(color, colors["return"]) {
-      found.push((role, "return"))
-    }
-  }
-
-  found
-}
-
-test "a plan's colors are refused just if they would mislead" (seed: u32) with scenarios {
-  boat = boats.written(boats.random_boat(seed, max_lamps: 2, max_switches: 2, max_boxes: 3))
-  with_tool(() => {
-    usual = bench.read_listing(run_command("-", input: boat).stdout, bench.read_boat(boat))
-    roles = bench.usual_colors.keys()
-    wired = roles.filter(role => usual.joints.any(joint => joint.color == bench.usual_colors[role]))
-    var rng = random.new(seed)
-    for count in 1..=roles.size {
-      chosen = rng.sample(roles, count)
-      plan = chosen.map(role => "color {role} {palette[rng.below(palette.size)]}\n").join("") + boat
-      ran = run_command("-", input: plan)
-      misleading = misleading_roles(bench.read_boat(plan).colors, wired)
-      if misleading.is_empty() {
-        bench.wire_and_try(plan, ran)
-        continue
-      }
-
-      expect ran.exit_code == 2 and ran.stdout == ""
-      expect misleading.any(((role, other)) => {
-        at = chosen.find(role) else chosen.find(other) else panic("the usual colors don't clash")
-        ran.stderr.starts_with("houseboat: line {at + 1}: {role} can't ")
-      })
-    }
-  })
-}
-
-fn expect_list(plan: Str, expected: Str, complaint: Str = "") {
+pub fn expect_list(plan: Str, expected: Str, complaint: Str = "") {
   with_tool(() => {
     write_file("boat.plan", plan)
     expect run_command("boat.plan") == CommandResult {
@@ -320,29 +178,6 @@ fn expect_list(plan: Str, expected: Str, complaint: Str = "") {
       stderr: if complaint.is_empty() { "" } else { "houseboat: {complaint}\n" },
     }
   })
-}
-
-test "live wires may share a color, and links don't count if no lamp has any" with scenarios {
-  plan = tunnel(["color feed red", "color return black", "color switched red"], "cores 2")
-  expected = """
-    Cables
-      cable  from   to   conductors  needs  has  verdict
-      A      panel  bow           2  2      2    ok
-
-    Lamps
-      tunnel  feed > s (one-way) > lamp in bow
-
-    Box panel
-      direct  feed             red    supply:L, switch s:C
-      direct  return           black  A:1, supply:N
-      direct  tunnel switched  red    A:2, switch s:L1
-
-    Box bow
-      direct  tunnel switched  red    A:2, lamp tunnel:L
-      direct  return           black  A:1, lamp tunnel:N
-
-    """
-  expect_list(plan, expected)
 }
 
 test "a drop and a load that are just at their limits are ok" with scenarios {
@@ -1125,60 +960,6 @@ test "with nothing doubled, counting in halves changes no chosen size" with scen
   })
 }
 
-const berth = """
-  box hall berth
-  supply in hall
-  cable B from hall to berth cores 1+E
-  switch s in berth
-  lamp l in hall by s
-  """
-
-test "a # in a word is refused, and doesn't hide a cable that's too small" with scenarios {
-  message = "a name can't contain '#', and a comment needs a space before it"
-  with_tool(() => {
-    write_file("boat.plan", berth.replace("berth", "berth#1"))
-    expect run_command("boat.plan --svg boat.svg") == refusal("line 1: {message}")
-    expect read_file("boat.svg") is none
-    expect run_command("-", input: berth.replace("1+E", "2+E#note")) == refusal("line 3: {message}")
-  })
-}
-
-test "a # begins a comment after white space, and is free inside one" with scenarios {
-  plan = """
-    #refit no#2
-    box hall berth #1
-      # berth#1 is forward
-    supply in hall\t#shore
-    cable B from hall to berth cores 1+E # drum#4
-    switch s in berth
-    lamp l in hall by s
-    """
-  expected = """
-    Cables
-      cable  from  to     conductors  needs  has  verdict
-      B      hall  berth           3  2+E    1+E  TOO FEW: lacks 1 core
-
-    Lamps
-      l  feed > s (one-way) > lamp in hall
-
-    Box hall
-      direct  feed        brown         B:1, supply:L
-      direct  return      blue          supply:N, lamp l:N
-      direct  l switched  orange        B:2 (MISSING), lamp l:L
-      X1      protective  green/yellow  B:E, supply:E, lamp l:E
-
-    Box berth
-      direct  feed        brown         B:1, switch s:C
-      direct  l switched  orange        B:2 (MISSING), switch s:L1
-      direct  protective  green/yellow  B:E, switch s:E
-
-    """
-  with_tool(() => {
-    ran = run_command("-", input: plan)
-    expect ran.exit_code == 1 and ran.stdout == expected
-  })
-}
-
 test "saves a drawing, even if a cable is flagged" with scenarios {
   with_tool(() => {
     expect run_command("hall --svg hall.svg") == run_command("hall")
@@ -1377,18 +1158,6 @@ test "a drawing that can't be saved exits with 3" with scenarios {
   with_tool(() => {
     ran = run_command("hall --svg nowhere/hall.svg")
     expect ran.exit_code == 3 and ran.stderr.starts_with("houseboat: the drawing wasn't saved")
-  })
-}
-
-test "a damaged plan is worked out or refused" (position: u16, new_byte: u8?) with scenarios {
-  var input = copy hall.bytes
-  index = Int(position) % input.size
-  if new_byte is some(byte) { input[index] = byte } else { input.truncate(index) }
-  with_tool(() => {
-    write_file("damaged", input)
-    ran = run_command("damaged")
-    expect ran.exit_code
-      == if ran.stdout.is_empty() { 2 } else { u8(ran.stdout.contains("TOO FEW")) }
   })
 }
 
