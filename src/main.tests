@@ -6,9 +6,11 @@ import ./meter
 import ./model
 import ./end_to_end/plans { aboard, hall, tunnel }
 
-pub fn with_tool(scene: fn()) {
-  scenarios.run(main, autostart: false, files: [("hall", hall)], scene)
+pub fn with_files(files: [(Str, [u8])], scene: fn()) {
+  scenarios.run(main, autostart: false, files: files, scene)
 }
+
+pub fn with_tool(scene: fn()) { with_files([("hall", hall)], scene) }
 
 test "lists what each cable needs, and the terminals in each box" with scenarios {
   expected = """
@@ -957,207 +959,6 @@ test "with nothing doubled, counting in halves changes no chosen size" with scen
     expect thicker.map(line => line.trim().cut(' ').0).join(" ")
       == "c16 c17 c19 c20 c21 c22 c23 c24 c25 c26"
     expect listed.count(" 1.5  chosen\n") == 16
-  })
-}
-
-test "saves a drawing, even if a cable is flagged" with scenarios {
-  with_tool(() => {
-    expect run_command("hall --svg hall.svg") == run_command("hall")
-    drawing = read_file("hall.svg") else panic("the drawing was saved")
-    expect drawing.starts_with("<svg") and not drawing.contains("cable short")
-
-    short = hall.replace("door cores 3+E", "door cores 2+E")
-    expect run_command("- --svg hall.svg", input: short).exit_code == 1
-    expect read_file("hall.svg")?.count("cable short") == 2
-  })
-}
-
-// Each piece of text in a drawing, which a viewer lays out by itself.
-fn texts_in(drawing: Str) -> List<Text> {
-  drawing.split_text("<text").list()[1..].map(rest => {
-    (_, some(inside)) = rest.cut('>') else panic("a tag is closed")
-    Text(inside.cut('<').0)
-  })
-}
-
-test "the drawing lists the cables, and has a key to the colors" with scenarios {
-  with_tool(() => {
-    plan = hall.replace("door cores 3+E", "door cores 2+E") + "\ncolor feed red/white"
-    listed = run_command("- --svg hall.svg", input: plan).stdout.lines()
-    drawing = read_file("hall.svg") else panic("the drawing was saved")
-    drawn = drawing.lines().map(line => Text(texts_in(line).join(" ").trim_prefix("Cables ")))
-    expect drawn.filter(line => not line.is_empty())[..5]
-      == listed[1..6].map(row => row.words().list().join(" "))
-    expect drawing.lines()
-        .filter(line => line.contains("'flagged'"))
-        .map(line => line.contains(">B<"))
-      == [true]
-    expect drawing.contains(">feed: red/white<")
-  })
-}
-
-test "the drawing has the sizes, drops and fuse, with their flags in red" with scenarios {
-  plan = tunnel(["power 12 fuse 7 drop 3.5"], "size 0.75 cores 2 length 9", watts: "96")
-  with_tool(() => {
-    expect run_command("- --svg boat.svg", input: plan).exit_code == 1
-    drawing = read_file("boat.svg") else panic("the drawing was saved")
-    expect drawing.lines()
-        .filter(line => line.contains("'flagged'"))
-        .map(line => texts_in(line).join(" "))
-      == [
-        "A 0.75 TOO THIN",
-        "tunnel bow 3.36 28.00 TOO DIM",
-        "Fuse load 8.00 A, fuse 7.00 A: OVERLOADED",
-      ]
-    expect texts_in(drawing).count(text => text == "0.75 mm²") == 2
-  })
-}
-
-test "the drawing doesn't show a size that wasn't given as if it were known" with scenarios {
-  with_tool(() => {
-    expect run_command("- --svg boat.svg", input: aboard()).exit_code == 1
-    drawing = read_file("boat.svg") else panic("the drawing was saved")
-    expect drawing.lines()
-        .filter(line => line.contains("'flagged'"))
-        .map(line => texts_in(line).join(" "))
-      == ["old 4 CHECK: size not given"]
-    expect texts_in(drawing).filter(text => text.contains("mm²"))
-      == ["check: 4 mm²", "check: 4 mm²"]
-  })
-}
-
-test "a cable's numbers aren't drawn as part of a Hebrew name" with scenarios {
-  with_tool(() => {
-    _ = run_command("- --svg hall.svg", input: hall.replace("ceiling", "תקרה"))
-    drawing = read_file("hall.svg") else panic("the drawing was saved")
-    expect texts_in(drawing).filter(text => text.contains("תקרה") and text.contains("2+E")) == []
-  })
-}
-
-// A viewer goes on from right to left after such a name, over any numbers and other such names,
-// until it meets a Latin letter.
-test "a name that's read from right to left moves nothing else in the drawing" (seed: u32)
-    with scenarios {
-  var boat = boats.random_boat(seed, max_lamps: 2, max_switches: 3)
-  if each(false, true) { boat = boats.with_power(boat, seed) }
-  for edit box in boat.boxes { box.add("א") }
-  for edit cable in boat.cables { cable.name.add("א") }
-  for edit lamp in boat.lamps {
-    lamp.name.add("א")
-    for edit switch in lamp.switches { switch.name.add("א") }
-  }
-
-  with_tool(() => {
-    _ = run_command("- --svg boat.svg", input: boats.written(boat))
-    texts = texts_in(read_file("boat.svg") else panic("the drawing was saved"))
-    expect boat.boxes.all(box => texts.has(box))
-    for text in texts {
-      words = text.words().list()
-      for at in 1..words.size {
-        if words[at - 1].contains("א") { expect words[at][0].is_letter() and words[at].is_ascii() }
-      }
-    }
-  })
-}
-
-test "a name can't add markup to the drawing" with scenarios {
-  with_tool(() => {
-    expect run_command("- --svg hall.svg", input: hall.replace("door", "<b>&")).exit_code == 0
-    drawing = read_file("hall.svg") else panic("the drawing was saved")
-    expect drawing.contains("&lt;b&gt;&amp;") and not drawing.contains("<b>")
-  })
-}
-
-test "the drawing never replaces the plan" with scenarios {
-  name = each("hall", "hall.svg")
-  with_tool(() => {
-    write_file(name, hall)
-    expect run_command("{name} --svg ./{name}")
-      == refusal("the drawing would overwrite the plan: './{name}'")
-    expect read_file(name) == hall
-  })
-}
-
-const aft = "box stern\nsupply in stern unearthed\nswitch s in stern\nlamp deck in stern by s\n"
-const fore = "box bow\nsupply in bow unearthed\nswitch s in bow\nlamp anchor in bow by s\n"
-
-test "the drawing replaces neither another plan nor one that was piped in" with scenarios {
-  (plan, input) = each(("aft.plan", ""), ("-", fore))
-  expected = """
-    Cables
-      cable  from  to  conductors  needs  has  verdict
-
-    Lamps
-      anchor  feed > s (one-way) > lamp in bow
-
-    Box bow
-      direct  feed             brown   supply:L, switch s:C
-      direct  anchor switched  orange  switch s:L1, lamp anchor:L
-      direct  return           blue    supply:N, lamp anchor:N
-
-    """
-  with_tool(() => {
-    write_file("aft.plan", aft)
-    write_file("fore.plan", fore)
-    expect run_command("{plan} --svg fore.plan", input: input)
-      == refusal("the drawing would overwrite a file that isn't named .svg: 'fore.plan'")
-    expect read_file("fore.plan") == fore
-    expect run_command("fore.plan") == CommandResult { stdout: expected }
-  })
-}
-
-test "the drawing replaces an old .SVG, or an empty file of any name" with scenarios {
-  (name, contents) = each(("OLD.SVG", "<svg/>\n"), ("picture", ""))
-  expected = """
-    Cables
-      cable  from  to  conductors  needs  has  verdict
-
-    Lamps
-      deck  feed > s (one-way) > lamp in stern
-
-    Box stern
-      direct  feed           brown   supply:L, switch s:C
-      direct  deck switched  orange  switch s:L1, lamp deck:L
-      direct  return         blue    supply:N, lamp deck:N
-
-    """
-  with_tool(() => {
-    write_file("aft.plan", aft)
-    write_file(name, contents)
-    expect run_command("aft.plan --svg {name}") == CommandResult { stdout: expected }
-    expect read_file(name)?.contains(">stern<") == true
-  })
-}
-
-test "a file is replaced just if it's empty or named .svg, whatever it holds" with scenarios {
-  (name, is_svg) = each(
-    ("a.svg", true),
-    ("a.plan.sVg", true),
-    (".svg", true),
-    ("svg", false),
-    ("asvg", false),
-    ("a.svgz", false),
-    ("a.svg.plan", false),
-    ("a.svg/plan", false),
-    ("a.ſvg", false),
-  )
-  contents = each("", "\n", "<svg/>", fore)
-  scenarios.run(main, autostart: false, files: [(name, contents)], () => {
-    ran = run_command("- --svg {name}", input: aft)
-    if is_svg or contents.is_empty() {
-      expect ran == run_command("- --svg new", input: aft) and ran.exit_code == 0
-      expect read_file(name) == read_file("new")
-    } else {
-      expect ran == refusal("the drawing would overwrite a file that isn't named .svg: '{name}'")
-      expect read_file(name) == contents
-    }
-  })
-}
-
-test "a drawing that can't be saved exits with 3" with scenarios {
-  with_tool(() => {
-    ran = run_command("hall --svg nowhere/hall.svg")
-    expect ran.exit_code == 3 and ran.stderr.starts_with("houseboat: the drawing wasn't saved")
   })
 }
 
