@@ -1,6 +1,7 @@
 // The electrician of bench.tests checks the Sizes, Drops and Fuse sections. He follows each lit
-// fitting's current through the wires that he installed, and does the sums that the ticket gives.
-// Nothing here uses the program's own code. Numbers are in hundredths.
+// fitting's current through the wires that he installed, and does the sums that README.md gives
+// under "Voltage drop and sizes". Nothing here uses the program's own code. Numbers are in
+// hundredths.
 import random
 import server/scenarios { CommandResult }
 import ./bench { Boat, End, Listing, Wires }

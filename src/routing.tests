@@ -9,6 +9,8 @@ fn needs(text: Str) -> List<Text> {
   route(reader.read(text)).fills.map(fill => fill.needs().label())
 }
 
+fn short_cables(routed: Routed) -> List<Text> { report.short_cables(connect(routed)) }
+
 const hall = """
   box panel ceiling door bed
   supply in panel
@@ -71,7 +73,7 @@ test "conductors go around a cable that has no protective core" {
 }
 
 // A cable from each box to the next, a switch in each, and the lamp in the last.
-fn corridor(listed: [Int]) -> Text {
+fn row_of_switches(listed: [Int]) -> Text {
   var text = "box b0\nsupply in b0\n"
   for n in 1..=listed.size {
     text.add("box b{n}\ncable c{n} from b{n - 1} to b{n}\nswitch s{n} in b{n}\n")
@@ -82,10 +84,10 @@ fn corridor(listed: [Int]) -> Text {
 
 test "switches are chained so that their links don't double back" {
   listed: List<Int> = each([2, 1], [2, 4, 1, 3], [7, 2, 5, 8, 1, 4, 6, 3])
-  routed = route(reader.read(corridor(listed)))
+  routed = route(reader.read(row_of_switches(listed)))
   expect routed.plan.lamps[0].switches.map(switch => switch.name)
     == listed.sorted().map(n => "s{n}")
-  expect needs(corridor(listed))
+  expect needs(row_of_switches(listed))
     == List<Text>.filled_by(listed.size, n => if n == 0 { "2+E" } else { "3+E" })
 }
 
@@ -179,7 +181,7 @@ test "six lamps are chained so that they all fit, though no one change gets ther
     switch s5_0 in b7
     lamp l5 in b6 by s5_0
     """)
-  expect report.short_cables(connect(route(plan))) == []
+  expect short_cables(route(plan)) == []
 }
 
 test "the two links between a pair of switches stay in one cable" {
@@ -203,10 +205,10 @@ test "these small boats are flagged only if no wiring fits their cables" {
   for seed in seeds {
     plan = boats.random_boat(seed, max_lamps: 2, max_switches: 3)
     fits = model.can_wire(plan, under: (1, 0, 0))
-    expect (seed, report.short_cables(connect(route(plan))).is_empty()) == (seed, fits)
+    expect (seed, short_cables(route(plan)).is_empty()) == (seed, fits)
 
     // A boat that's too large to search is routed like this. The listed seeds need a fresh start.
-    expect (seed, report.short_cables(connect(route(plan, no_search))).is_empty()) == (seed, fits)
+    expect (seed, short_cables(route(plan, no_search)).is_empty()) == (seed, fits)
     fitting += Int(fits)
   }
 
@@ -254,7 +256,7 @@ test "with rings, a chain of up to five switches gets the best wiring" {
 
 test "a longer chain around a ring isn't said to be the best" {
   (listed, is_best): (List<Int>, Bool) = each(([1, 2, 3, 4, 5], true), ([1, 2, 3, 4, 5, 6], false))
-  plan = reader.read("{corridor(listed)}\ncable back from b{listed.size} to b0")
+  plan = reader.read("{row_of_switches(listed)}\ncable back from b{listed.size} to b0")
   expect route(plan).is_best == is_best
 }
 
@@ -299,7 +301,7 @@ fn tight_boat(seed: u32) -> Plan {
 // No budget is enough for every boat, so this one is ten times the usual.
 test "a large boat with no rings isn't flagged if it has just enough cores" (seed: u32) {
   routed = route(tight_boat(seed), Budget { steps: 10 * usual_budget.steps })
-  expect routed.is_best and report.short_cables(connect(routed)) == []
+  expect routed.is_best and short_cables(routed) == []
 }
 
 // The listed seeds ran out of budget until the search looked for a fit first. One still does, but
@@ -309,14 +311,14 @@ test "the usual budget finds a fit for these large boats with just enough cores"
   for seed in List.filled_by(100, seed => u32(seed)) + [633, 1280, 1316, 2495, 1213923868] {
     routed = route(tight_boat(seed))
     expect (seed, routed.is_best) == (seed, seed != 633)
-    expect report.short_cables(connect(routed)) == []
+    expect short_cables(routed) == []
   }
 }
 
 test "a boat with rings that has just enough cores is never flagged as its best" (seed: u32) {
   boat = boats.random_boat(seed, max_lamps: 6, max_switches: 4, max_boxes: 10, max_rings: 2)
   routed = route(fitted_tightly(boat, seed))
-  expect not routed.is_best or report.short_cables(connect(routed)) == []
+  expect not routed.is_best or short_cables(routed) == []
 }
 
 // Many of these have too many wirings to try, so the seeds are fixed: no search fits every boat.
@@ -328,7 +330,7 @@ test "these boats with just enough cores still fit when they're given one more c
     boat = boats.random_boat(seed, max_lamps, max_switches: 8, max_boxes, max_rings)
     plan = boats.with_another_cable(fitted_tightly(boat, seed), seed)
     routed = route(boats.with_power(plan, seed))
-    if not report.short_cables(connect(routed)).is_empty() { flagged.push(seed) }
+    if not short_cables(routed).is_empty() { flagged.push(seed) }
     cut_short += Int(not routed.is_best)
   }
 

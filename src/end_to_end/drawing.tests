@@ -12,6 +12,10 @@ fn texts_in(drawing: Str) -> List<Text> {
   })
 }
 
+fn flagged_rows(drawing: Str) -> List<Text> {
+  drawing.lines().filter(line => line.contains("'flagged'")).map(line => texts_in(line).join(" "))
+}
+
 test "the drawing lists the cables, and has a key to the colors" with scenarios {
   with_tool(() => {
     plan = hall.replace("door cores 3+E", "door cores 2+E") + "\ncolor feed red/white"
@@ -20,10 +24,7 @@ test "the drawing lists the cables, and has a key to the colors" with scenarios 
     drawn = drawing.lines().map(line => Text(texts_in(line).join(" ").trim_prefix("Cables ")))
     expect drawn.filter(line => not line.is_empty())[..5]
       == listed[1..6].map(row => row.words().list().join(" "))
-    expect drawing.lines()
-        .filter(line => line.contains("'flagged'"))
-        .map(line => line.contains(">B<"))
-      == [true]
+    expect flagged_rows(drawing) == ["B ceiling door 4 3+E 2+E TOO FEW: lacks 1 core"]
     expect drawing.contains(">feed: red/white<")
   })
 }
@@ -33,14 +34,11 @@ test "the drawing has the sizes, drops and fuse, with their flags in red" with s
   with_tool(() => {
     expect run_command("- --svg boat.svg", input: plan).exit_code == 1
     drawing = read_file("boat.svg") else panic("the drawing was saved")
-    expect drawing.lines()
-        .filter(line => line.contains("'flagged'"))
-        .map(line => texts_in(line).join(" "))
-      == [
-        "A 0.75 TOO THIN",
-        "tunnel bow 3.36 28.00 TOO DIM",
-        "Fuse load 8.00 A, fuse 7.00 A: OVERLOADED",
-      ]
+    expect flagged_rows(drawing) == [
+      "A 0.75 TOO THIN",
+      "tunnel bow 3.36 28.00 TOO DIM",
+      "Fuse load 8.00 A, fuse 7.00 A: OVERLOADED",
+    ]
     expect texts_in(drawing).count(text => text == "0.75 mm²") == 2
   })
 }
@@ -49,10 +47,7 @@ test "the drawing doesn't show a size that wasn't given as if it were known" wit
   with_tool(() => {
     expect run_command("- --svg boat.svg", input: aboard()).exit_code == 1
     drawing = read_file("boat.svg") else panic("the drawing was saved")
-    expect drawing.lines()
-        .filter(line => line.contains("'flagged'"))
-        .map(line => texts_in(line).join(" "))
-      == ["old 4 CHECK: size not given"]
+    expect flagged_rows(drawing) == ["old 4 CHECK: size not given"]
     expect texts_in(drawing).filter(text => text.contains("mm²"))
       == ["check: 4 mm²", "check: 4 mm²"]
   })

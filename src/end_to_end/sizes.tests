@@ -302,23 +302,24 @@ test "a cable that's unused or still to be bought needs no size" with scenarios 
   expect_list(plan, expected, "size not given for found")
 }
 
-// A corridor of cables that are all alike, with a lamp at its end.
-fn corridor(cables: Int) -> Text {
-  var plan = "box b0\nsupply in b0\npower 12 fuse 10\nswitch s in b0\n"
-  for to in 1..=cables {
-    plan.add("box b{to}\ncable c{to} from b{to - 1} to b{to} length 1\n")
+// A row of cables with these lengths, which are all to be sized, and a lamp at its far end.
+fn far_lamp(lengths: [Int], power: Str, watts: Int) -> Text {
+  var plan = "box b0\nsupply in b0\npower {power}\nswitch s in b0\n"
+  for at, length in lengths {
+    plan.add("box b{at + 1}\ncable c{at + 1} from b{at} to b{at + 1} length {length}\n")
   }
 
-  "{plan}lamp far in b{cables} by s\nwatts far {600 / cables}\n"
+  "{plan}lamp far in b{lengths.size} by s\nwatts far {watts}\n"
 }
 
 test "the list and the drawing say so if there were too many sizes to try" with scenarios {
   set_time_limit(120s)
   remark = "There are too many sizes to try them all, so others might take less copper."
   (cables, has_remark) = each((8, false), (40, true))
+  plan = far_lamp(List.filled(cables, 1), "12 fuse 10", watts: 600 / cables)
   with_tool(() => {
-    ran = run_command("- --svg far.svg", input: corridor(cables))
-    meter.wire_and_measure(corridor(cables), ran)
+    ran = run_command("- --svg far.svg", input: plan)
+    meter.wire_and_measure(plan, ran)
     expect ran.exit_code == 0
     expect ran.stdout.contains("  chosen\n  {remark}\n\nDrops") == has_remark
     expect read_file("far.svg")?.contains(">{remark}</text>") == has_remark
@@ -329,13 +330,10 @@ test "the list and the drawing say so if there were too many sizes to try" with 
 // chosen before a return could be doubled.
 test "with nothing doubled, counting in halves changes no chosen size" with scenarios {
   set_time_limit(120s)
-  var plan = "box b0\nsupply in b0\npower 24 fuse 10 drop 4\nswitch s in b0\n"
-  for at, length in "21222113112113123112333133".char_list() {
-    plan.add("box b{at + 1}\ncable c{at + 1} from b{at} to b{at + 1} length {length}\n")
-  }
-
+  lengths = [2, 1, 2, 2, 2, 1, 1, 3, 1, 1, 2, 1, 1, 3, 1, 2, 3, 1, 1, 2, 3, 3, 3, 1, 3, 3]
+  plan = far_lamp(lengths, "24 fuse 10 drop 4", watts: 25)
   with_tool(() => {
-    listed = run_command("-", input: "{plan}lamp far in b26 by s\nwatts far 25").stdout
+    listed = run_command("-", input: plan).stdout
     thicker = listed.lines().filter(line => line.ends_with(" 2.5  chosen"))
     expect thicker.map(line => line.trim().cut(' ').0).join(" ")
       == "c16 c17 c19 c20 c21 c22 c23 c24 c25 c26"
