@@ -114,6 +114,35 @@ test "a mistake is reported with its line" {
   expect read("{hall}\n{line}") fails Mistake { line: 7, message }
 }
 
+test "of two mistakes, the same one is reported whichever is written first" {
+  // They're in the order in which they're looked for.
+  mistakes: List<(Text, Text)> = [
+    ("box door", "there's already a box named 'door'"),
+    ("power 12", power_form),
+    ("cable C panel door", cable_form),
+    ("supply in door", "the plan already has a supply"),
+    ("color feed", "expected: color ROLE COLOR"),
+    ("color protective gray", "link-b can't have the color of the protective conductor"),
+    (
+      "color switched green",
+      "switched can't be green or green/yellow, which only a protective conductor may be",
+    ),
+    ("switch entry in panel", "there's already a switch named 'entry'"),
+    ("lamp porch in door", lamp_form),
+    ("switch spare in panel", "the switch 'spare' works no lamp"),
+    ("watts hall 10", "watts need a power line"),
+    ("double feed", double_form),
+    ("color feed blue", "feed can't have the color of the return"),
+  ]
+  for at, (first, message) in mistakes {
+    expect read("{hall}\n{first}") fails Mistake { line: 7, message }
+    for (second, _) in mistakes[at + 1..] {
+      expect read("{hall}\n{first}\n{second}") fails Mistake { line: 7, message }
+      expect read("{hall}\n{second}\n{first}") fails Mistake { line: 8, message }
+    }
+  }
+}
+
 const tunnel = """
   watts tunnel 24
   box panel bow

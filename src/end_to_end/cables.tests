@@ -2,7 +2,7 @@
 import server/scenarios { CommandResult, read_file, run_command }
 import /src/bench
 import /src/boats
-import /src/main { with_tool }
+import /src/main { expect_list, with_tool }
 import /src/model
 import ./plans { hall }
 
@@ -48,6 +48,59 @@ test "lists what each cable needs, and the terminals in each box" with scenarios
     expect run_command("hall") == CommandResult { stdout: expected }
     expect run_command("-", input: hall) == CommandResult { stdout: expected }
   })
+}
+
+test "three switches are chained along the cables, with an intermediate between" with scenarios {
+  plan = """
+    box b0 b1 b2 b3
+    supply in b0
+    cable c1 from b0 to b1 cores 2+E
+    cable c2 from b1 to b2 cores 3+E
+    cable c3 from b2 to b3 cores 3+E
+    switch fore in b3
+    switch aft in b1
+    switch mid in b2
+    lamp passage in b3 by fore aft mid
+    """
+  expected = """
+    Cables
+      cable  from  to  conductors  needs  has  verdict
+      c1     b0    b1           3  2+E    2+E  ok
+      c2     b1    b2           4  3+E    3+E  ok
+      c3     b2    b3           4  3+E    3+E  ok
+
+    Lamps
+      passage  feed > aft (two-way) > mid (intermediate) > fore (two-way) > lamp in b3
+
+    Box b0
+      direct  feed        brown         c1:1, supply:L
+      direct  return      blue          c1:2, supply:N
+      direct  protective  green/yellow  c1:E, supply:E
+
+    Box b1
+      direct  passage link 1a  black         c2:2, switch aft:L1
+      direct  passage link 1b  gray          c2:3, switch aft:L2
+      direct  feed             brown         c1:1, switch aft:C
+      X1      protective       green/yellow  c1:E, c2:E, switch aft:E
+      X2      return           blue          c1:2, c2:1
+
+    Box b2
+      direct  passage link 1a  black         c2:2, switch mid:L1
+      direct  passage link 1b  gray          c2:3, switch mid:L2
+      X1      protective       green/yellow  c2:E, c3:E, switch mid:E
+      X2      return           blue          c2:1, c3:1
+      direct  passage link 2a  black         c3:2, switch mid:L3
+      direct  passage link 2b  gray          c3:3, switch mid:L4
+
+    Box b3
+      direct  passage link 2b   gray          c3:3, switch fore:L1
+      direct  passage link 2a   black         c3:2, switch fore:L2
+      direct  passage switched  orange        switch fore:C, lamp passage:L
+      X1      protective        green/yellow  c3:E, switch fore:E, lamp passage:E
+      direct  return            blue          c3:1, lamp passage:N
+
+    """
+  expect_list(plan, expected)
 }
 
 test "flags a cable with too few conductors, and exits with 1" with scenarios {
@@ -149,4 +202,67 @@ test "standard error says if a flag may only be for want of trying every wiring"
     ran = run_command("-", input: if listed.has(6) { plan } else { plan.replace("switch s6", "#") })
     expect ran.exit_code == 1 and ran.stderr == "houseboat: too few conductors in B{doubt}\n"
   })
+}
+
+test "a boat that can't fit is listed with the least shortage that was found" with scenarios {
+  plan = """
+    box b0 b1 b2 b3
+    supply in b0 unearthed
+    cable A from b0 to b1 cores 9 length 8
+    cable B from b1 to b2 cores 1 length 8
+    cable C from b1 to b3 cores 9 length 6
+    cable old from b0 to b1 cores 2 length 9
+    switch s1 in b2
+    switch s2 in b3
+    switch s3 in b1
+    switch s4 in b0
+    switch s5 in b3
+    switch s6 in b3
+    lamp l in b0 by s1 s2 s3 s4 s5 s6
+    """
+  expected = """
+    Cables
+      cable  from  to  conductors  needs  has  verdict
+      A      b0    b1           3  3      9    ok, 6 spare
+      B      b1    b2           3  3      1    TOO FEW: lacks 2 cores
+      C      b1    b3           4  4      9    ok, 5 spare
+      old    b0    b1           0  0      2    not used
+      There are too many wirings to try them all, so another might need fewer conductors.
+
+    Lamps
+      l  feed > s1 (two-way) > s3 (intermediate) > s2 (intermediate) > s5 (intermediate) > s6 (intermediate) > s4 (two-way) > lamp in b0
+
+    Box b0
+      direct  l link 5b   gray    A:3, switch s4:L1
+      direct  l link 5a   black   A:2, switch s4:L2
+      direct  l switched  orange  switch s4:C, lamp l:L
+      direct  return      blue    supply:N, lamp l:N
+      direct  feed        brown   A:1, supply:L
+
+    Box b1
+      direct  l link 1a  black  B:2 (MISSING), switch s3:L1
+      direct  l link 1b  gray   B:3 (MISSING), switch s3:L2
+      direct  l link 2a  black  C:1, switch s3:L3
+      direct  l link 2b  gray   C:2, switch s3:L4
+      X1      feed       brown  A:1, B:1
+      X2      l link 5b  gray   A:3, C:4
+      X3      l link 5a  black  A:2, C:3
+
+    Box b2
+      direct  l link 1a  black  B:2 (MISSING), switch s1:L1
+      direct  feed       brown  B:1, switch s1:C
+      direct  l link 1b  gray   B:3 (MISSING), switch s1:L2
+
+    Box b3
+      direct  l link 2a  black  C:1, switch s2:L1
+      direct  l link 2b  gray   C:2, switch s2:L2
+      direct  l link 3a  black  switch s2:L3, switch s5:L1
+      direct  l link 3b  gray   switch s2:L4, switch s5:L2
+      direct  l link 4a  black  switch s5:L3, switch s6:L1
+      direct  l link 4b  gray   switch s5:L4, switch s6:L2
+      direct  l link 5a  black  C:3, switch s6:L3
+      direct  l link 5b  gray   C:4, switch s6:L4
+
+    """
+  expect_list(plan, expected, "too few conductors in B; another wiring might fit")
 }

@@ -29,6 +29,32 @@ test "live wires may share a color, and links don't count if no lamp has any" wi
   expect_list(plan, expected)
 }
 
+test "purple and grey are listed as violet and gray, from a plan with CR LF" with scenarios {
+  plan = """
+    box cabin
+    supply in cabin unearthed
+    color feed purple
+    color switched grey/red
+    switch s in cabin
+    lamp reading in cabin by s
+
+    """
+  expected = """
+    Cables
+      cable  from  to  conductors  needs  has  verdict
+
+    Lamps
+      reading  feed > s (one-way) > lamp in cabin
+
+    Box cabin
+      direct  feed              violet    supply:L, switch s:C
+      direct  reading switched  gray/red  switch s:L1, lamp reading:L
+      direct  return            blue      supply:N, lamp reading:N
+
+    """
+  expect_list(plan.replace("\n", "\r\n"), expected)
+}
+
 test "a live wire can't have the return's color, even by default or swapped" with scenarios {
   two_way = """
     box panel bed

@@ -206,6 +206,40 @@ test "a doubled return loses half as much" with scenarios {
   expect_list(plan, expected)
 }
 
+test "a lamp stays dim if the only idle core is protective" with scenarios {
+  plan = tunnel(["power 12 fuse 5", "double return"], "cores 2+E length 9 size 1.5", watts: "24")
+  expected = """
+    Cables
+      cable  from   to   conductors  needs  has  verdict
+      A      panel  bow           2  2      2+E  ok
+
+    Lamps
+      tunnel  feed > s (one-way) > lamp in bow
+
+    Sizes
+      cable  mm2  verdict
+      A      1.5  ok
+
+    Drops
+      lamp    box  volts  percent  verdict
+      tunnel  bow   0.42     3.50  TOO DIM
+
+    Fuse
+      load 2.00 A, fuse 5.00 A: ok
+
+    Box panel
+      direct  feed             brown   supply:L, switch s:C
+      direct  return           blue    A:1, supply:N
+      direct  tunnel switched  orange  A:2, switch s:L1
+
+    Box bow
+      direct  tunnel switched  orange  A:2, lamp tunnel:L
+      direct  return           blue    A:1, lamp tunnel:N
+
+    """
+  expect_list(plan, expected, "too dim: tunnel")
+}
+
 test "half of an odd loss is exact" with scenarios {
   // The return loses 0.0175 × 0.01 m × 3 A ÷ 16 ÷ 2, and the switched conductor twice that.
   settings: List<Str> = ["power 0.01 fuse 3 drop 0.5", "double return"]

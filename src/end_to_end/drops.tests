@@ -179,6 +179,60 @@ test "a current may return by another cable, and an unused one has no size" with
   expect_list(plan, expected)
 }
 
+test "standard error has each kind of flag in turn, and names a dim lamp once" with scenarios {
+  plan = """
+    box panel mid bow
+    supply in panel unearthed
+    power 12 fuse 10
+    cable A from panel to mid cores 1 length 6 size 1
+    cable B from mid to bow cores 2 length 2
+    switch s in panel
+    lamp flood in mid bow by s
+    watts flood 66
+    """
+  expected = """
+    Cables
+      cable  from   to   conductors  needs  has  verdict
+      A      panel  mid           2  2      1    TOO FEW: lacks 1 core
+      B      mid    bow           2  2      2    ok
+
+    Lamps
+      flood  feed > s (one-way) > lamp in mid, bow
+
+    Sizes
+      cable  mm2  verdict
+      A        1  TOO THIN
+      B      1.5  CHECK: size not given
+
+    Drops
+      lamp   box  volts  percent  verdict
+      flood  mid   2.31    19.25  TOO DIM
+      flood  bow   2.57    21.39  TOO DIM
+
+    Fuse
+      load 11.00 A, fuse 10.00 A: OVERLOADED
+
+    Box panel
+      direct  feed            brown   supply:L, switch s:C
+      direct  return          blue    A:1, supply:N
+      direct  flood switched  orange  A:2 (MISSING), switch s:L1
+
+    Box mid
+      X1  flood switched  orange  A:2 (MISSING), B:2, lamp flood:L
+      X2  return          blue    A:1, B:1, lamp flood:N
+
+    Box bow
+      direct  flood switched  orange  B:2, lamp flood:L
+      direct  return          blue    B:1, lamp flood:N
+
+    """
+  expect_list(
+    plan,
+    expected,
+    "too few conductors in A; too thin for the fuse: A; size not given for B; too dim: flood; the fuse is overloaded",
+  )
+}
+
 const dabchick: Str = embed "../../examples/dabchick.plan"
 
 test "the 12 V example measures as its list says" with scenarios {

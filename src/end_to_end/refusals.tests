@@ -17,6 +17,25 @@ test "a plan that can't be read exits with 2" with scenarios {
   })
 }
 
+test "a color comes before a lamp's mistake, unless it's only like the return's" with scenarios {
+  one_lamp = "switch s in a\nlamp l in a by s\n"
+  two_lamps = "switch s in a\nlamp one in a by s\nlamp two in a by s\n"
+  (lines, message) = each(
+    ("color feed blue\n{two_lamps}", "line 6: the switch 's' already works the lamp 'one'"),
+    (
+      "color feed green\n{two_lamps}",
+      "line 3: feed can't be green or green/yellow, which only a protective conductor may be",
+    ),
+    (
+      "color feed green\ncolor protective gray\n{one_lamp}",
+      "line 4: link-b can't have the color of the protective conductor",
+    ),
+  )
+  with_tool(() => {
+    expect run_command("-", input: "box a\nsupply in a\n{lines}") == refusal(message)
+  })
+}
+
 test "power needs each cable's length, and watts need power" with scenarios {
   unmeasured = tunnel(["power 12 fuse 10"], "size 1.5", watts: "10", is_earthed: true)
   unpowered = tunnel([], "length 3", watts: "10", is_earthed: true)
