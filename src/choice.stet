@@ -3,6 +3,7 @@
 // It's a branch and bound. A demand's floor is what all of its remaining ways put in each cable, so
 // the floors together cost no more than any choice that's left.
 import ./cost { Cost, Tariff }
+import ./budget
 
 // The working conductors in one cable: a demand's own, and the feed and the return that all share.
 pub data Usage { own: u32 = 0, has_feed: Bool = false, has_return: Bool = false }
@@ -37,15 +38,6 @@ fn Way.fits_within(self, other: Way) -> Bool {
   true
 }
 
-// Work is counted, and not timed, so that a plan always gives the same wiring.
-pub data Budget { steps: Int }
-pub data OutOfBudget {}
-
-pub fn Budget.spend(edit self, steps: Int) {
-  if steps > @steps { fail OutOfBudget {} }
-  @steps -= steps
-}
-
 // For each demand, the positions of the ways that it may still take.
 type Open = List<List<Int>>
 
@@ -59,7 +51,7 @@ data Prospect { way: Int, at_least: Cost }
 type Search {
   tariffs: [Tariff],
   demands: [List<Way>],
-  budget: Budget,
+  budget: budget.Budget,
   to_beat: Cost,
   best: List<Int>? = none,
 }
@@ -172,7 +164,12 @@ fn Search.run(edit self) {
 // the choice `is_settled`, nothing else can do better. Otherwise the budget ran out.
 pub data Choice { ways: List<Int>?, is_settled: Bool }
 
-pub fn choose(tariffs: [Tariff], demands: [List<Way>], to_beat: Cost, budget: Budget) -> Choice {
+pub fn choose(
+  tariffs: [Tariff],
+  demands: [List<Way>],
+  to_beat: Cost,
+  budget: budget.Budget,
+) -> Choice {
   require not demands.is_empty(), demands.all(ways => not ways.is_empty())
 
   var search = Search { tariffs, demands, budget, to_beat }

@@ -1,5 +1,6 @@
 import random
 import ./plan { Cores }
+import ./budget
 
 data Problem { tariffs: List<Tariff>, demands: List<List<Way>> }
 
@@ -53,7 +54,7 @@ fn Problem.least_cost(self, picks: [Int] = []) -> Cost {
 }
 
 const dear = Cost { missing: 1000 }
-const ample = Budget { steps: 1_000_000 }
+const ample = budget.Budget { steps: 1_000_000 }
 
 test "it makes the cheapest choice, and knows when there's none cheaper" (seed: u32) {
   problem = random_problem(seed)
@@ -74,7 +75,7 @@ test "a search that runs out of budget says so, and keeps what it found" {
     problem = random_problem(seed)
     least = problem.least_cost()
     for steps in 0..400 by 20 {
-      choice = choose(problem.tariffs, problem.demands, dear, Budget { steps })
+      choice = choose(problem.tariffs, problem.demands, dear, budget.Budget { steps })
       found = choice.ways.map(picks => problem.cost(picks))
       if choice.is_settled { expect found == least } else { cut_short += Int(found is not none) }
     }

@@ -2,7 +2,7 @@
 // joint along the cores, and through closed contacts. Nothing here runs. In each claim,
 // flips[lamp][index] is the position of that switch.
 import ./circuit { Net }
-import ./current { Step, Walk, is_closed, is_live, leads_from_feed }
+import ./live_nets { Step, Walk, is_closed, is_live, leads_from_feed }
 import ./design { Marks, follows_cores, is_faithful, is_mounted, is_wired, joints_of }
 import ./plan { BoxId, Plan }
 import ./wiring { Device, End, Wiring }
@@ -52,7 +52,7 @@ pub proof fn the_wires_never_short_the_supply(wiring: Wiring, flips: [List<Bool>
 
   // Current gets only to live nets, and neither of these is ever live.
   powered_is_live(wiring, flips, end)
-  current.the_supply_is_never_shorted(flips)  // That's the rule for nets.
+  live_nets.the_supply_is_never_shorted(flips)  // That's the rule for nets.
 }
 
 pub proof fn a_switch_changes_its_fittings_and_no_others(
@@ -77,7 +77,7 @@ pub proof fn a_switch_changes_its_fittings_and_no_others(
   // over.
   lit_when_live(wiring, before, watched, box)
   lit_when_live(wiring, after, watched, box)  // It's the same rule, for the new positions.
-  current.a_switch_changes_its_lamp_and_no_other(before, after, lamp, index, watched)
+  live_nets.a_switch_changes_its_lamp_and_no_other(before, after, lamp, index, watched)
 }
 
 pub proof fn a_lamp_is_off_until_a_switch_is_flipped(
@@ -92,7 +92,7 @@ pub proof fn a_lamp_is_off_until_a_switch_is_flipped(
   claim not is_lit(wiring, flips, lamp, box)
 
   lit_when_live(wiring, flips, lamp, box)
-  current.lit_when_odd(flips, lamp)
+  live_nets.lit_when_odd(flips, lamp)
 }
 
 pub proof fn the_earth_reaches_each_device(wiring: Wiring, flips: [List<Bool>], device: Device) {
@@ -167,7 +167,7 @@ proof fn path_is_live(wiring: Wiring, flips: [List<Bool>], path: [End], end: End
 
   path_is_live(wiring, flips, path[..path.size - 1], previous)
   if previous is :pin(:switch(place), from) and end is :pin(_, to) {
-    current.live_past_a_contact(flips, Step { place, from, to })
+    live_nets.live_past_a_contact(flips, Step { place, from, to })
   }
 }
 

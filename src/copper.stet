@@ -2,8 +2,9 @@
 // least copper.
 //
 // Trimming the thickest sizes gives a good choice, and a branch and bound then tries to beat it.
-import ./choice { Budget }
+import ./choice
 import ./gauge { Gauge }
+import ./budget
 
 // A fitting is within its limit if the sum of each cable's burden × its resistance is at most
 // `room`.
@@ -114,7 +115,7 @@ type Search {
   is_settled: List<Bool>,
   current: Candidate,
   best: Candidate,
-  budget: Budget?,
+  budget: budget.Budget?,
 }
 
 // No choice for the remaining cables cures the fitting with less copper, since this may take part
@@ -191,9 +192,9 @@ pub data Choice { picks: Picks, is_best: Bool }
 // With this many cables or fewer, the search has no budget.
 const max_always_tried = 8
 
-const usual_budget = Budget { steps: 200_000_000 }
+const usual_budget = budget.Budget { steps: 200_000_000 }
 
-pub fn choose(job: Job, budget: Budget = usual_budget) -> Choice {
+pub fn choose(job: Job, budget: budget.Budget = usual_budget) -> Choice {
   count = job.strands.size
   thinnest = List.filled(count, 0)
   var excesses = List<Excess>()

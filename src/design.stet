@@ -41,7 +41,8 @@ fn unordered(take plan: Plan) -> Plan {
 pub spec fn joints_of(wiring: Wiring) -> [Joint] { wiring.boxes.flat_map(box => box.joints) }
 
 // Whether two ends are connected exactly when they belong to the same net, with no terminal left
-// out. That's what carries the rules in current.stet, which are about nets, over to the real wires.
+// out. That's what carries the rules in live_nets.stet, which are about nets, over to the real
+// wires.
 pub spec fn is_faithful(wiring: Wiring) -> Bool {
   joints = joints_of(wiring)
   keeps_nets_apart(wiring, joints) and keeps_nets_whole(joints) and wires_all(wiring.plan, joints)

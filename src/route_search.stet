@@ -1,10 +1,11 @@
 // Searches all the wirings of a boat: each order of a lamp's switches, and each path for each leg.
 import graph
-import ./choice { Budget, Choice, OutOfBudget, Usage, Way, choose }
+import ./choice { Choice, Usage, Way, choose }
 import ./cost { Cost, Tariff }
 import ./legs { Bundle, Leg, Run, legs_of }
 import ./orders { max_permuted_switches, permutations, tour }
 import ./plan { BoxId, Plan, Switch, network }
+import ./budget
 
 // The cables along a path.
 type Trail = List<u32>
@@ -12,7 +13,7 @@ type Trail = List<u32>
 type Survey {
   plan: read Plan,
   network: graph.Network,
-  budget: Budget,
+  budget: budget.Budget,
   trails: Map<BoxId, List<List<Trail>>> = Map(),
 }
 
@@ -65,7 +66,7 @@ fn Survey.sketch(edit self, take chain: Chain?, legs: [Leg]) -> Sketch {
 fn Survey.chains(edit self, switches: [Switch]) -> List<List<Switch>> {
   has_ring = switches.any(switch => @trails_between(switches[0].box, switch.box).size > 1)
   if has_ring {
-    if switches.size > max_permuted_switches { fail OutOfBudget {} }
+    if switches.size > max_permuted_switches { fail budget.OutOfBudget {} }
     return permutations(switches)
   }
 
@@ -142,10 +143,15 @@ const fit_effort = 4
 
 // Asking for a wiring that fits rules out far more at once. Otherwise the budget can all go on
 // saving wire among wirings that lack conductors.
-fn choose_fit_first(tariffs: [Tariff], ways: [List<Way>], to_beat: Cost, budget: Budget) -> Choice {
+fn choose_fit_first(
+  tariffs: [Tariff],
+  ways: [List<Way>],
+  to_beat: Cost,
+  budget: budget.Budget,
+) -> Choice {
   if to_beat.missing > 0 {
     fitting =
-      choose(tariffs, ways, Cost { missing: 1 }, Budget { steps: fit_effort * budget.steps })
+      choose(tariffs, ways, Cost { missing: 1 }, budget.Budget { steps: fit_effort * budget.steps })
     if fitting.ways is not none { return fitting }
   }
 
@@ -159,7 +165,7 @@ pub data Laying { plan: Plan, runs: List<Run> }
 // none. Otherwise there were too many to try.
 pub data Finding { better: Laying?, is_settled: Bool }
 
-pub fn find_better(plan: Plan, to_beat: Cost, budget: Budget) -> Finding {
+pub fn find_better(plan: Plan, to_beat: Cost, budget: budget.Budget) -> Finding {
   var survey = Survey { plan, network: network(plan.boxes.size, plan.cables), budget }
   sketches = survey.demands() catch _ { return Finding { better: none, is_settled: false } }
   demands = sketches.map(demand => demand.flat_map(sketch => sketch.options()))
