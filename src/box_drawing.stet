@@ -4,7 +4,7 @@ import markup
 import unicode
 import ./circuit { Net, Pin }
 import ./colors { Insulation }
-import ./layout { Layout, PlacedJoint, PlacedPart, Wire, lay_out, pitch }
+import ./layout { PlacedJoint, PlacedPart, Wire, lay_out, pitch }
 import ./plan { BoxId }
 import ./report { device_name, is_missing, is_short, net_name }
 import ./symbols { draw_symbol }

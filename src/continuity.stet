@@ -2,8 +2,8 @@
 // joint along the cores, and through closed contacts. Nothing here runs. In each claim,
 // flips[lamp][index] is the position of that switch.
 import ./circuit { Net }
-import ./live_nets { Step, Walk, is_closed, is_live, leads_from_feed }
 import ./design { Marks, follows_cores, is_faithful, is_mounted, is_wired, joints_of }
+import ./live_nets { Step, Walk, is_closed, is_live, leads_from_feed }
 import ./plan { BoxId, Plan }
 import ./wiring { Device, End, Wiring }
 

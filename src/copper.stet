@@ -2,9 +2,8 @@
 // least copper.
 //
 // Trimming the thickest sizes gives a good choice, and a branch and bound then tries to beat it.
-import ./choice
+import ./budget { Budget }
 import ./gauge { Gauge }
-import ./budget
 
 // A fitting is within its limit if the sum of each cable's burden × its resistance is at most
 // `room`.
@@ -104,18 +103,18 @@ fn Job.remedies(self, limit: Limit) -> List<Remedy> {
   found
 }
 
-// A fitting that's over its limit while the cables that aren't settled have the thinnest size.
+// A fitting that's over its limit while the cables that aren't fixed have the thinnest size.
 data Excess { limit: Int, loss: Int }
 
 // `remedies` has an item for each limit. `current` has the thinnest size for each cable that isn't
-// settled, so no choice that follows from it is less.
+// fixed, so no choice that follows from it is less.
 type Search {
   job: read Job,
   remedies: List<List<Remedy>>,
-  is_settled: List<Bool>,
+  is_fixed: List<Bool>,
   current: Candidate,
   best: Candidate,
-  budget: budget.Budget?,
+  budget: Budget?,
 }
 
 // No choice for the remaining cables cures the fitting with less copper, since this may take part
@@ -123,7 +122,7 @@ type Search {
 fn Search.least_cure(self, excess: Excess) -> Int? {
   var left = excess.loss, copper = 0
   for remedy in @remedies[excess.limit] {
-    if @is_settled[remedy.cable] { continue }
+    if @is_fixed[remedy.cable] { continue }
     if remedy.relief >= left {
       return copper + Int(i128(remedy.copper) * left / remedy.relief)
     }
@@ -142,12 +141,12 @@ fn Search.could_win(self, excesses: [Excess]) -> Bool {
   })
 }
 
-// The cable to settle next, which is most often one that many fittings share.
+// The cable to fix next, which is most often one that many fittings share.
 fn Search.most_burdened(self, excesses: [Excess]) -> Int {
-  var totals = List.filled(@is_settled.size, i128(0))
+  var totals = List.filled(@is_fixed.size, i128(0))
   for excess in excesses {
     for cable, burden in @job.limits[excess.limit].burdens {
-      if not @is_settled[cable] { totals[cable] += burden }
+      if not @is_fixed[cable] { totals[cable] += burden }
     }
   }
 
@@ -160,11 +159,11 @@ fn Search.explore(edit self, excesses: [Excess]) {
     return
   }
 
-  if edit @budget is some(budget) { budget.spend((excesses.size + 2) * (@is_settled.size + 10)) }
+  if edit @budget is some(budget) { budget.spend((excesses.size + 2) * (@is_fixed.size + 10)) }
   if not @could_win(excesses) { return }
   cable = @most_burdened(excesses)
   before = @current.copper
-  @is_settled[cable] = true
+  @is_fixed[cable] = true
   for pick, gauge in @job.offered {
     @current.picks[cable] = pick
     @current.copper = before + @job.added_copper(cable, pick)
@@ -180,21 +179,21 @@ fn Search.explore(edit self, excesses: [Excess]) {
     if left.all(excess => @job.limits[excess.limit].burdens[cable] == 0) { break }
   }
 
-  @is_settled[cable] = false
+  @is_fixed[cable] = false
   @current.picks[cable] = 0
   @current.copper = before
 }
 
 // If it `is_best`, no other choice is less. Otherwise there were too many to try, but no single
 // cable could be a size smaller.
-pub data Choice { picks: Picks, is_best: Bool }
+pub data SizeChoice { picks: Picks, is_best: Bool }
 
 // With this many cables or fewer, the search has no budget.
 const max_always_tried = 8
 
-const usual_budget = budget.Budget { steps: 200_000_000 }
+const usual_budget = Budget { steps: 200_000_000 }
 
-pub fn choose(job: Job, budget: budget.Budget = usual_budget) -> Choice {
+pub fn choose_sizes(job: Job, budget: Budget = usual_budget) -> SizeChoice {
   count = job.strands.size
   thinnest = List.filled(count, 0)
   var excesses = List<Excess>()
@@ -205,15 +204,15 @@ pub fn choose(job: Job, budget: budget.Budget = usual_budget) -> Choice {
   var search = Search {
     job,
     remedies: job.limits.map(limit => job.remedies(limit)),
-    is_settled: List.filled(count, false),
+    is_fixed: List.filled(count, false),
     current: job.candidate(thinnest),
     best: job.candidate(job.trimmed(List.filled(count, job.offered.size - 1))),
     budget: if count <= max_always_tried { none } else { budget },
   }
 
   search.explore(excesses) catch _ {
-    return Choice { picks: job.trimmed(search.best.picks), is_best: false }
+    return SizeChoice { picks: job.trimmed(search.best.picks), is_best: false }
   }
 
-  Choice { picks: search.best.picks, is_best: true }
+  SizeChoice { picks: search.best.picks, is_best: true }
 }

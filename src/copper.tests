@@ -1,5 +1,5 @@
 import random
-import ./budget
+import ./budget { Budget }
 
 // Its numbers are few and small, so that ties and fittings just at their limits are common.
 fn random_job(seed: u32, cables: Size, sizes: Size) -> Job {
@@ -44,22 +44,22 @@ fn best_of_all(job: Job) -> Picks {
 test "the choice is the best of all, and the first of a tie" (seed: u32) {
   for (cables, sizes) in [(0, 6), (1, 6), (3, 1), (4, 6), (6, 3), (11, 2)] {
     job = random_job(seed, cables, sizes)
-    expect choose(job) == Choice { picks: best_of_all(job), is_best: true }
+    expect choose_sizes(job) == SizeChoice { picks: best_of_all(job), is_best: true }
   }
 }
 
 test "eight cables are never too many" (seed: u32) {
   job = random_job(seed, cables: 8, sizes: 3)
-  expect choose(job, budget.Budget { steps: 0 })
-    == Choice { picks: best_of_all(job), is_best: true }
+  expect choose_sizes(job, Budget { steps: 0 })
+    == SizeChoice { picks: best_of_all(job), is_best: true }
 }
 
 test "wherever the search runs out, the sizes are enough and none could be smaller" (seed: u32) {
   job = random_job(seed, cables: 14, sizes: 6)
   for steps in [0, 3000, 30_000, 300_000] {
-    choice = choose(job, budget.Budget { steps })
+    choice = choose_sizes(job, Budget { steps })
     expect is_enough(job, choice.picks)
-    if choice.is_best { expect choice == choose(job) }
+    if choice.is_best { expect choice == choose_sizes(job) }
     for cable, pick in choice.picks {
       var thinner = copy choice.picks
       thinner[cable] -= 1

@@ -1,8 +1,8 @@
 import ./boats
+import ./budget { Budget }
 import ./legs { Leg }
 import ./reader
 import ./routing
-import ./budget
 
 test "a feed that goes both ways around a ring is a loop" {
   plan = reader.read("""
@@ -26,6 +26,6 @@ test "a feed that goes both ways around a ring is a loop" {
 test "routing leaves no loop, wherever its search runs out" (seed: u32) {
   plan = boats.random_boat(seed, max_lamps: 5, max_switches: 2, max_boxes: 7)
   for steps in [0, 3000, 10_000, 30_000, 100_000] {
-    expect not has_loop(plan, routing.route(plan, budget.Budget { steps }).runs)
+    expect not has_loop(plan, routing.route(plan, Budget { steps }).runs)
   }
 }

@@ -1,11 +1,11 @@
 // Searches all the wirings of a boat: each order of a lamp's switches, and each path for each leg.
 import graph
-import ./choice { Choice, Usage, Way, choose }
+import ./budget { Budget, OutOfBudget }
 import ./cost { Cost, Tariff }
 import ./legs { Bundle, Leg, Run, legs_of }
 import ./orders { max_permuted_switches, permutations, tour }
 import ./plan { BoxId, Plan, Switch, network }
-import ./budget
+import ./way_choice { Usage, Way, WayChoice, choose_ways }
 
 // The cables along a path.
 type Trail = List<u32>
@@ -13,7 +13,7 @@ type Trail = List<u32>
 type Survey {
   plan: read Plan,
   network: graph.Network,
-  budget: budget.Budget,
+  budget: Budget,
   trails: Map<BoxId, List<List<Trail>>> = Map(),
 }
 
@@ -66,7 +66,7 @@ fn Survey.sketch(edit self, take chain: Chain?, legs: [Leg]) -> Sketch {
 fn Survey.chains(edit self, switches: [Switch]) -> List<List<Switch>> {
   has_ring = switches.any(switch => @trails_between(switches[0].box, switch.box).size > 1)
   if has_ring {
-    if switches.size > max_permuted_switches { fail budget.OutOfBudget {} }
+    if switches.size > max_permuted_switches { fail OutOfBudget {} }
     return permutations(switches)
   }
 
@@ -147,27 +147,27 @@ fn choose_fit_first(
   tariffs: [Tariff],
   ways: [List<Way>],
   to_beat: Cost,
-  budget: budget.Budget,
-) -> Choice {
+  budget: Budget,
+) -> WayChoice {
   if to_beat.missing > 0 {
     fitting =
-      choose(tariffs, ways, Cost { missing: 1 }, budget.Budget { steps: fit_effort * budget.steps })
+      choose_ways(tariffs, ways, Cost { missing: 1 }, Budget { steps: fit_effort * budget.steps })
     if fitting.ways is not none { return fitting }
   }
 
-  choose(tariffs, ways, to_beat, budget)
+  choose_ways(tariffs, ways, to_beat, budget)
 }
 
 // `plan` has each lamp's switches in their order from the feed, and `runs` has each of its legs.
 pub data Laying { plan: Plan, runs: List<Run> }
 
-// If the finding `is_settled`, no wiring costs less than `better`, or than the given cost if that's
+// If the finding `is_best`, no wiring costs less than `better`, or than the given cost if that's
 // none. Otherwise there were too many to try.
-pub data Finding { better: Laying?, is_settled: Bool }
+pub data Finding { better: Laying?, is_best: Bool }
 
-pub fn find_better(plan: Plan, to_beat: Cost, budget: budget.Budget) -> Finding {
+pub fn find_better(plan: Plan, to_beat: Cost, budget: Budget) -> Finding {
   var survey = Survey { plan, network: network(plan.boxes.size, plan.cables), budget }
-  sketches = survey.demands() catch _ { return Finding { better: none, is_settled: false } }
+  sketches = survey.demands() catch _ { return Finding { better: none, is_best: false } }
   demands = sketches.map(demand => demand.flat_map(sketch => sketch.options()))
   ways = demands.map(options => options.map(option => option.way(plan)))
   tariffs = plan.cables.map(cable => Tariff(cable, plan.supply.is_earthed))
@@ -183,5 +183,5 @@ pub fn find_better(plan: Plan, to_beat: Cost, budget: budget.Budget) -> Finding 
     laying
   })
 
-  Finding { better, is_settled: choice.is_settled }
+  Finding { better, is_best: choice.is_best }
 }

@@ -6,14 +6,13 @@
 // can't finish and conductors are still missing, it tries random changes too.
 import graph
 import random
-import ./choice
+import ./budget { Budget }
 import ./cost { Cost, Tariff }
 import ./fill { Fill }
 import ./legs { Bundle, Leg, Run, legs_of }
 import ./orders { max_permuted_switches, nearest_first, permutations }
 import ./plan { BoxId, Lamp, Plan, Switch, network }
 import ./route_search { Laying, find_better }
-import ./budget
 
 // A path is searched for by a single price, in centimeters of conductor. A missing conductor costs
 // more than any detour, and the three that one leg can add to a cable still fit in a u32.
@@ -231,7 +230,7 @@ const leg_steps = 30
 // Reverses a stretch of one lamp's chain, and lays it again by random lengths, often with a few
 // other lamps that may be in its way. A change for the worse is sometimes kept, since the way to a
 // fit can lead through wirings that lack more.
-fn Attempt.stir(edit self, edit rng: random.Rng, edit budget: budget.Budget) {
+fn Attempt.stir(edit self, edit rng: random.Rng, edit budget: Budget) {
   var ids = List.filled_by(@plan.lamps.size, id => id), count = 1, slack = Cost {}
   while count < ids.size and rng.chance(0.5) { count += 1 }
   while rng.chance(0.15) { slack.missing += 1 }
@@ -258,10 +257,10 @@ fn Attempt.stir(edit self, edit rng: random.Rng, edit budget: budget.Budget) {
 const stir_effort = 10
 
 // If the budget runs out first, it returns the wiring that lacked the fewest conductors.
-fn stir_until_it_fits(take best: Attempt, budget: budget.Budget) -> Attempt {
+fn stir_until_it_fits(take best: Attempt, budget: Budget) -> Attempt {
   var stirred = copy best
   var rng = random.new(1)
-  var left = budget.Budget { steps: stir_effort * budget.steps }
+  var left = Budget { steps: stir_effort * budget.steps }
   var fewest = best.router.cost().missing, found: Laying? = none
   while fewest > 0 {
     stirred.stir(edit rng, edit left) catch _ { break }
@@ -282,20 +281,20 @@ fn stir_until_it_fits(take best: Attempt, budget: budget.Budget) -> Attempt {
 // Otherwise there were too many to try.
 pub data Routed { plan: Plan, runs: List<Run>, fills: List<Fill>, is_best: Bool }
 
-const usual_budget = budget.Budget { steps: 3_000_000 }
+const usual_budget = Budget { steps: 3_000_000 }
 
-pub fn route(plan: Plan, budget: budget.Budget = usual_budget) -> Routed {
+pub fn route(plan: Plan, budget: Budget = usual_budget) -> Routed {
   var router = Router(plan)
   router.lay_in_order()
   var best = router.improve(plan)
   finding = find_better(plan, best.cost(plan), budget)
   if finding.better is some(laying) { best = Attempt(laying) }
-  if not finding.is_settled {
+  if not finding.is_best {
     best = start_afresh(plan, best.router.improve(best.plan))
     best = stir_until_it_fits(best, budget)
     best.relist(plan)
   }
 
   fills = best.router.loads.map(load => load.fill())
-  Routed { plan: best.plan, runs: best.router.runs, fills, is_best: finding.is_settled }
+  Routed { plan: best.plan, runs: best.router.runs, fills, is_best: finding.is_best }
 }

@@ -1,10 +1,10 @@
 import ./boats
+import ./budget { Budget }
 import ./model
 import ./plan { Meters }
 import ./reader
 import ./report
 import ./wiring { connect }
-import ./budget
 
 fn needs(text: Str) -> List<Text> {
   route(reader.read(text)).fills.map(fill => fill.needs().label())
@@ -216,7 +216,7 @@ test "these small boats are flagged only if no wiring fits their cables" {
   expect 300 < fitting < 700
 }
 
-const no_search = budget.Budget { steps: 0 }
+const no_search = Budget { steps: 0 }
 
 fn score_of(routed: Routed, listed: Plan) -> model.Score {
   model.score(listed, routed.fills.map(fill => fill.working.size), routed.plan.lamps)
@@ -301,7 +301,7 @@ fn tight_boat(seed: u32) -> Plan {
 
 // No budget is enough for every boat, so this one is ten times the usual.
 test "a large boat with no rings isn't flagged if it has just enough cores" (seed: u32) {
-  routed = route(tight_boat(seed), budget.Budget { steps: 10 * usual_budget.steps })
+  routed = route(tight_boat(seed), Budget { steps: 10 * usual_budget.steps })
   expect routed.is_best and short_cables(routed) == []
 }
 

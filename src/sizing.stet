@@ -119,7 +119,7 @@ fn choose_gauges(routed: Routed, currents: Currents, power: Power) -> (List<Gaug
     limits: curable.map(fitting => limit_of(fitting, currents, cables, open, power)),
   }
 
-  choice = copper.choose(job)
+  choice = copper.choose_sizes(job)
   var gauges = thickest(cables)
   for at, pick in choice.picks { gauges[open[at]] = job.offered[pick] }
   (gauges, choice.is_best)

@@ -3,7 +3,7 @@
 // Each wire runs from a part at one side to a joint in the middle. A cable may enter at either side
 // and fan its cores out in any order. A device stays on the right, with its terminals in order.
 import random
-import ./wiring { End, OpenBox, Part, Side, Wiring }
+import ./wiring { OpenBox, Part, Side, Wiring }
 
 // `part` and `joint` are positions in the box as it was given. `row` is a terminal's position on
 // its device. A cable's cores all have row 0, since they never have to cross each other.

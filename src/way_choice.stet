@@ -2,8 +2,8 @@
 //
 // It's a branch and bound. A demand's floor is what all of its remaining ways put in each cable, so
 // the floors together cost no more than any choice that's left.
+import ./budget { Budget }
 import ./cost { Cost, Tariff }
-import ./budget
 
 // The working conductors in one cable: a demand's own, and the feed and the return that all share.
 pub data Usage { own: u32 = 0, has_feed: Bool = false, has_return: Bool = false }
@@ -51,7 +51,7 @@ data Prospect { way: Int, at_least: Cost }
 type Search {
   tariffs: [Tariff],
   demands: [List<Way>],
-  budget: budget.Budget,
+  budget: Budget,
   to_beat: Cost,
   best: List<Int>? = none,
 }
@@ -161,19 +161,19 @@ fn Search.run(edit self) {
 }
 
 // `ways` has the position of the way for each demand, or is none if nothing beat the given cost. If
-// the choice `is_settled`, nothing else can do better. Otherwise the budget ran out.
-pub data Choice { ways: List<Int>?, is_settled: Bool }
+// it `is_best`, everything was tried, and nothing else can do better. Otherwise the budget ran out.
+pub data WayChoice { ways: List<Int>?, is_best: Bool }
 
-pub fn choose(
+pub fn choose_ways(
   tariffs: [Tariff],
   demands: [List<Way>],
   to_beat: Cost,
-  budget: budget.Budget,
-) -> Choice {
+  budget: Budget,
+) -> WayChoice {
   require not demands.is_empty(), demands.all(ways => not ways.is_empty())
 
   var search = Search { tariffs, demands, budget, to_beat }
-  search.run() catch _ { return Choice { ways: search.best, is_settled: false } }
+  search.run() catch _ { return WayChoice { ways: search.best, is_best: false } }
 
-  Choice { ways: search.best, is_settled: true }
+  WayChoice { ways: search.best, is_best: true }
 }

@@ -1,6 +1,6 @@
 import random
+import ./budget { Budget }
 import ./plan { Cores }
-import ./budget
 
 data Problem { tariffs: List<Tariff>, demands: List<List<Way>> }
 
@@ -54,19 +54,19 @@ fn Problem.least_cost(self, picks: [Int] = []) -> Cost {
 }
 
 const dear = Cost { missing: 1000 }
-const ample = budget.Budget { steps: 1_000_000 }
+const ample = Budget { steps: 1_000_000 }
 
 test "it makes the cheapest choice, and knows when there's none cheaper" (seed: u32) {
   problem = random_problem(seed)
   least = problem.least_cost()
   for to_beat in [dear, least.plus(Cost { reordered: 1 })] {
-    choice = choose(problem.tariffs, problem.demands, to_beat, ample)
-    expect choice.is_settled
+    choice = choose_ways(problem.tariffs, problem.demands, to_beat, ample)
+    expect choice.is_best
     expect choice.ways.map(picks => problem.cost(picks)) == least
   }
 
-  expect choose(problem.tariffs, problem.demands, least, ample)
-    == Choice { ways: none, is_settled: true }
+  expect choose_ways(problem.tariffs, problem.demands, least, ample)
+    == WayChoice { ways: none, is_best: true }
 }
 
 test "a search that runs out of budget says so, and keeps what it found" {
@@ -75,9 +75,9 @@ test "a search that runs out of budget says so, and keeps what it found" {
     problem = random_problem(seed)
     least = problem.least_cost()
     for steps in 0..400 by 20 {
-      choice = choose(problem.tariffs, problem.demands, dear, budget.Budget { steps })
+      choice = choose_ways(problem.tariffs, problem.demands, dear, Budget { steps })
       found = choice.ways.map(picks => problem.cost(picks))
-      if choice.is_settled { expect found == least } else { cut_short += Int(found is not none) }
+      if choice.is_best { expect found == least } else { cut_short += Int(found is not none) }
     }
   }
 
