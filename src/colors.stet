@@ -1,4 +1,4 @@
-// The electrician's color conventions.
+// The electrician's color conventions, and the rules that keep them from misleading anyone.
 import ./circuit { Net }
 
 pub table Color | label: Str   | rgb: Str {
@@ -88,12 +88,11 @@ fn chosen_or_usual(chosen: Map<Role, Insulation>, role: Role) -> Insulation {
   chosen.get(role) else usual(role)
 }
 
-pub type Colors { chosen: Map<Role, Insulation> }
-  // No other wire can be mistaken for a protective one.
-  claim every role in Role.all { not is_mistakable(@chosen, role) }
-  claim every role in Role.all { not has_earth_colors(@chosen, role) }
+// The three ways in which a role's color can mislead. The first two do on any boat, so `Colors.new`
+// refuses them. The third depends on the boat's wires, so it's asked once the lamps are known.
+pub type Clash = with_protective(Role) | with_earth_colors(Role) | with_return(Role)
 
-fn is_mistakable(chosen: Map<Role, Insulation>, role: Role) -> Bool {
+fn looks_like_protective(chosen: Map<Role, Insulation>, role: Role) -> Bool {
   role != :protective
     and chosen_or_usual(chosen, role).looks_like(chosen_or_usual(chosen, :protective))
 }
@@ -104,7 +103,15 @@ fn has_earth_colors(chosen: Map<Role, Insulation>, role: Role) -> Bool {
   role != :protective and (color == plain(:green) or color.looks_like(green_yellow))
 }
 
-pub type Clash = with_protective(Role) | with_earth_colors(Role)
+fn looks_like_return(chosen: Map<Role, Insulation>, role: Role, has_links: Bool) -> Bool {
+  is_live = role is :feed | :switched or (has_links and role is :link_a | :link_b)
+  is_live and chosen_or_usual(chosen, role).looks_like(chosen_or_usual(chosen, :supply_return))
+}
+
+pub type Colors { chosen: Map<Role, Insulation> }
+  // No other wire can be mistaken for a protective one.
+  claim every role in Role.all { not looks_like_protective(@chosen, role) }
+  claim every role in Role.all { not has_earth_colors(@chosen, role) }
 
 // A role that wasn't chosen has its usual color.
 pub fn Colors.new(take chosen: Map<Role, Insulation>) -> Colors {
@@ -123,7 +130,7 @@ pub fn Colors.new(take chosen: Map<Role, Insulation>) -> Colors {
   }
 
   for role in Role.all {
-    if is_mistakable(chosen, role) { fail Clash.with_protective(role) }
+    if looks_like_protective(chosen, role) { fail Clash.with_protective(role) }
   }
 
   for role in Role.all {
@@ -131,6 +138,10 @@ pub fn Colors.new(take chosen: Map<Role, Insulation>) -> Colors {
   }
 
   Colors { chosen }
+}
+
+pub fn Colors.clash_with_return(self, has_links: Bool) -> Clash? {
+  :with_return(try Role.all.first_where(role => looks_like_return(@chosen, role, has_links)))
 }
 
 pub fn Colors.of_role(self, role: Role) -> Insulation { chosen_or_usual(@chosen, role) }

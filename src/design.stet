@@ -12,7 +12,9 @@ pub fn design(plan: Plan) -> Wiring {
   claim is_faithful(result)
   claim joins_second_returns(result)
   claim result.is_sized_as_planned()
-  claim if plan.role_like_return() is none { has_distinct_return(result.plan) }
+  claim if plan.colors.clash_with_return(plan.has_links()) is none {
+    has_distinct_return(result.plan)
+  }
 
   var wiring = connect(routing.route(plan))
   wiring.boxes = wiring.boxes.map(box => untangle(wiring, box))
@@ -25,7 +27,9 @@ pub fn design(plan: Plan) -> Wiring {
 
 // Routing may change the order of a lamp's switches, and nothing else.
 fn is_same_boat(listed: Plan, routed: Plan) -> Bool {
-  claim if result and listed.role_like_return() is none { has_distinct_return(routed) }
+  claim if result and listed.colors.clash_with_return(listed.has_links()) is none {
+    has_distinct_return(routed)
+  }
 
   unordered(listed) == unordered(routed)
 }

@@ -1,6 +1,6 @@
 // What the electrician tells us about his boat.
 import graph
-import ./colors { Colors, Role }
+import ./colors { Colors }
 import ./gauge { Fuse, Gauge }
 
 // A position in Plan.boxes.
@@ -59,12 +59,7 @@ pub data Plan {
   doubles_return: Bool = false,
 }
 
-// The first of the boat's live roles whose wires could be taken for the return.
-pub fn Plan.role_like_return(self) -> Role? {
-  var live: List<Role> = [:feed, :switched]
-  if @lamps.any(lamp => lamp.switches.size >= 2) { live.extend([:link_a, :link_b]) }
-  live.first_where(role => @colors.of_role(role).looks_like(@colors.of_role(:supply_return)))
-}
+pub fn Plan.has_links(self) -> Bool { @lamps.any(lamp => lamp.switches.size >= 2) }
 
 // The boxes as nodes, and the cables as edges, each under its position in the plan.
 pub fn network(box_count: Size, cables: [Cable]) -> graph.Network {

@@ -1,6 +1,6 @@
 // Reads a plan from its text. README.md describes the format.
 import unicode
-import ./colors { Color, Colors, Insulation, Role }
+import ./colors { Clash, Color, Colors, Insulation, Role }
 import ./gauge { Amps, Fuse, Gauge }
 import ./plan {
   AllowedDrop, BoxId, Cable, Cores, Lamp, Length, Meters, Percent, Plan, Power, Supply, Switch,
@@ -87,7 +87,7 @@ fn Names.find(self, name: Str, line: Line) -> Size {
 }
 
 pub fn read(text: Str) -> Plan {
-  claim if succeeds { result.role_like_return() is none }
+  claim if succeeds { result.colors.clash_with_return(result.has_links()) is none }
 
   lines = split_lines(text)
   boxes = read_boxes(lines)
@@ -109,11 +109,8 @@ pub fn read(text: Str) -> Plan {
     doubles_return: read_doubling(lines),
   }
 
-  if plan.role_like_return() is some(role) {
-    fail Mistake {
-      line: color_line(lines, role) else color_line(lines, :supply_return),
-      message: "{role.label} can't have the color of the return",
-    }
+  if plan.colors.clash_with_return(plan.has_links()) is some(clash) {
+    fail clash_mistake(lines, clash)
   }
 
   plan
@@ -175,11 +172,6 @@ fn read_doubling(lines: [Line]) -> Bool {
   true
 }
 
-// The number of the line that gives this role its color, or none if it has its usual one.
-fn color_line(lines: [Line], role: Role) -> Int? {
-  lines.first_where(line => line.keyword == :color and line.words.first() == role.label)?.number
-}
-
 fn read_colors(lines: [Line]) -> Colors {
   var chosen = Map<Role, Insulation>()
   for line in lines.filter(line => line.keyword == :color) {
@@ -194,18 +186,30 @@ fn read_colors(lines: [Line]) -> Colors {
     }
   }
 
-  Colors(chosen) catch clash {
-    fail match clash {
-      :with_protective(role) => Mistake {
-        line: color_line(lines, role) else color_line(lines, :protective),
-        message: "{role.label} can't have the color of the protective conductor",
-      }
-      :with_earth_colors(role) => Mistake {
-        line: color_line(lines, role),
-        message: "{role.label} can't be green or green/yellow, which only a protective conductor may be",
-      }
+  Colors(chosen) catch clash { fail clash_mistake(lines, clash) }
+}
+
+// If the role has its usual color, the line to blame is the one that gave that color to the other.
+fn clash_mistake(lines: [Line], clash: Clash) -> Mistake {
+  match clash {
+    :with_protective(role) => Mistake {
+      line: color_line(lines, role) else color_line(lines, :protective),
+      message: "{role.label} can't have the color of the protective conductor",
+    }
+    :with_earth_colors(role) => Mistake {
+      line: color_line(lines, role),
+      message: "{role.label} can't be green or green/yellow, which only a protective conductor may be",
+    }
+    :with_return(role) => Mistake {
+      line: color_line(lines, role) else color_line(lines, :supply_return),
+      message: "{role.label} can't have the color of the return",
     }
   }
+}
+
+// The number of the line that gives this role its color, or none if it has its usual one.
+fn color_line(lines: [Line], role: Role) -> Int? {
+  lines.first_where(line => line.keyword == :color and line.words.first() == role.label)?.number
 }
 
 fn read_cables(lines: [Line], boxes: Names, power: Power?) -> List<Cable> {
