@@ -86,6 +86,22 @@ fn Names.find(self, name: Str, line: Line) -> Size {
   @positions.get(name) else fail line.mistake("there's no {@kind.name} named '{name}'")
 }
 
+// The things of one kind, in the order of their lines.
+type Declared<T> { names: Names, items: List<T> = [], line_numbers: List<Int> = [] }
+
+fn Declared.add(edit self, name: Str, take item: T, line: Line) {
+  from line
+
+  @names.declare(name, line)
+  @items.push(item)
+  @line_numbers.push(line.number)
+}
+
+fn Declared.mistake(self, at: Int, message: Str) -> Mistake {
+  Mistake { line: @line_numbers[at], message }
+}
+
+// Of several mistakes, the one that's reported is the first that these steps come to.
 pub fn read(text: Str) -> Plan {
   claim if succeeds { result.colors.clash_with_return(result.has_links()) is none }
 
@@ -99,12 +115,16 @@ pub fn read(text: Str) -> Plan {
 
   // allow(slow-guard): The guard looks at the one starting box.
   site = Site { boxes, is_supplied: routes.graph.reached([supply.box]) }
+  colors = read_colors(lines)
+  switches = read_switches(lines, site)
+  var lamps = read_lamps(lines, site, switches)
+  read_watts(lines, power, edit lamps)
   plan = Plan {
     boxes: boxes.positions.keys(),
     supply,
-    colors: read_colors(lines),
+    colors,
     cables,
-    lamps: read_lamps(lines, site, power),
+    lamps: lamps.items,
     power,
     doubles_return: read_doubling(lines),
   }
@@ -283,25 +303,22 @@ fn Site.find_supplied(self, name: Str, line: Line) -> BoxId {
   box
 }
 
-fn read_switch(line: Line, site: Site) -> Switch {
-  [name, "in", box] = line.words else fail line.malformed()
-  Switch { name, box: site.find_supplied(box, line) }
-}
-
-fn read_lamps(lines: [Line], site: Site, power: Power?) -> List<Lamp> {
-  switch_lines = lines.filter(line => line.keyword == :switch)
-  var switch_names = Names { kind: :switch }, switches = List<Switch>()
-  for line in switch_lines {
-    switch = read_switch(line, site)
-    switch_names.declare(switch.name, line)
-    switches.push(switch)
+fn read_switches(lines: [Line], site: Site) -> Declared<Switch> {
+  var switches = Declared<Switch> { names: Names { kind: :switch } }
+  for line in lines.filter(line => line.keyword == :switch) {
+    [name, "in", box] = line.words else fail line.malformed()
+    switches.add(name, Switch { name, box: site.find_supplied(box, line) }, line)
   }
 
-  var lamp_names = Names { kind: :lamp }, lamps = List<Lamp>(), lamp_of = Map<Text, Text>()
-  lamp_lines = lines.filter(line => line.keyword == :lamp)
-  for line in lamp_lines {
-    lamp = read_lamp(line, site, switch_names, switches)
-    lamp_names.declare(lamp.name, line)
+  switches
+}
+
+// Each switch has to work exactly one lamp.
+fn read_lamps(lines: [Line], site: Site, switches: Declared<Switch>) -> Declared<Lamp> {
+  var lamps = Declared<Lamp> { names: Names { kind: :lamp } }, lamp_of = Map<Text, Text>()
+  for line in lines.filter(line => line.keyword == :lamp) {
+    lamp = read_lamp(line, site, switches)
+    lamps.add(lamp.name, lamp, line)
     for switch in lamp.switches {
       if lamp_of.get(switch.name) is some(other) {
         fail line.mistake("the switch '{switch.name}' already works the lamp '{other}'")
@@ -309,38 +326,17 @@ fn read_lamps(lines: [Line], site: Site, power: Power?) -> List<Lamp> {
 
       lamp_of[switch.name] = lamp.name
     }
-
-    lamps.push(lamp)
   }
 
-  if switches.find_where(switch => not lamp_of.has(switch.name)) is some(idle) {
-    fail switch_lines[idle].mistake("the switch '{switches[idle].name}' works no lamp")
+  if switches.items.find_where(switch => not lamp_of.has(switch.name)) is some(idle) {
+    fail switches.mistake(idle, "the switch '{switches.items[idle].name}' works no lamp")
   }
 
-  if lamps.is_empty() { fail Mistake { line: none, message: "the plan has no lamp" } }
-
-  for line in lines.filter(line => line.keyword == :watts) {
-    if power is none { fail line.mistake("watts need a power line") }
-    read_watts(line, lamp_names, edit lamps)
-  }
-
-  if power is not none and lamps.find_where(lamp => lamp.watts is none) is some(unrated) {
-    fail lamp_lines[unrated].mistake("with power, the lamp '{lamps[unrated].name}' needs watts")
-  }
-
+  if lamps.items.is_empty() { fail Mistake { line: none, message: "the plan has no lamp" } }
   lamps
 }
 
-fn read_watts(line: Line, lamp_names: Names, edit lamps: [Lamp]) {
-  [name, word] = line.words else fail line.malformed()
-  edit lamp = lamps[lamp_names.find(name, line)]
-  if lamp.watts is not none { fail line.mistake("the lamp '{name}' already has watts") }
-  lamp.watts = parse_wattage(word) else fail line.mistake("watts are from 0.01 to 10000, as in 18")
-}
-
-fn parse_wattage(word: Str) -> Wattage? { Wattage.of(try Watts.read(word)) }
-
-fn read_lamp(line: Line, site: Site, switch_names: Names, switches: [Switch]) -> Lamp {
+fn read_lamp(line: Line, site: Site, switches: Declared<Switch>) -> Lamp {
   [name, "in", ..] = line.words else fail line.malformed()
   rest = line.words[2..]
   by_at = rest.find("by") else fail line.malformed()
@@ -353,6 +349,28 @@ fn read_lamp(line: Line, site: Site, switch_names: Names, switches: [Switch]) ->
     lamp.boxes.push(box)
   }
 
-  for word in rest[by_at + 1..] { lamp.switches.push(switches[switch_names.find(word, line)]) }
+  for word in rest[by_at + 1..] {
+    lamp.switches.push(switches.items[switches.names.find(word, line)])
+  }
+
   lamp
 }
+
+// With power each lamp has watts, and without it none has.
+fn read_watts(lines: [Line], power: Power?, edit lamps: Declared<Lamp>) {
+  for line in lines.filter(line => line.keyword == :watts) {
+    if power is none { fail line.mistake("watts need a power line") }
+    [name, word] = line.words else fail line.malformed()
+    id = lamps.names.find(name, line)
+    edit lamp = lamps.items[id]
+    if lamp.watts is not none { fail line.mistake("the lamp '{name}' already has watts") }
+    lamp.watts =
+      parse_wattage(word) else fail line.mistake("watts are from 0.01 to 10000, as in 18")
+  }
+
+  if power is not none and lamps.items.find_where(lamp => lamp.watts is none) is some(unrated) {
+    fail lamps.mistake(unrated, "with power, the lamp '{lamps.items[unrated].name}' needs watts")
+  }
+}
+
+fn parse_wattage(word: Str) -> Wattage? { Wattage.of(try Watts.read(word)) }
