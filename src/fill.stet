@@ -94,6 +94,8 @@ pub fn Fill.needs(self) -> Cores {
   Cores { working: @working.size - Int(@has_second_return), has_protective: @has_protective }
 }
 
+pub fn Fill.is_used(self) -> Bool { @needs().count() > 0 }
+
 pub fn has_core(cable: Cores, core: Core) -> Bool {
   match core {
     :working(index) => index < cable.working

@@ -41,7 +41,7 @@ pub fn short_cables(wiring: Wiring) -> List<Text> {
 fn thin_cables(wiring: Wiring, sizing: Sizing) -> List<Text> {
   var names = List<Text>()
   for id, cable in wiring.plan.cables {
-    if wiring.is_used(id) and sizing.is_too_thin(id) { names.push(cable.name) }
+    if wiring.fills[id].is_used() and sizing.is_too_thin(id) { names.push(cable.name) }
   }
 
   names
@@ -135,10 +135,9 @@ fn describe_shortage(missing: Cores) -> Text {
 }
 
 fn verdict(cable: Cable, fill: Fill) -> Text {
-  needs = fill.needs()
-  if needs.count() == 0 { return "not used" }
+  if not fill.is_used() { return "not used" }
   cores = cable.cores else return "to be chosen"
-  if is_short(cable, fill) { return describe_shortage(shortage(needs, cores)) }
+  if is_short(cable, fill) { return describe_shortage(shortage(fill.needs(), cores)) }
   doubled = if fill.has_second_return { ", return doubled" } else { "" }
   spare = cores.working - fill.takes().working
   if spare == 0 { "ok{doubled}" } else { "ok{doubled}, {spare} spare" }
@@ -194,7 +193,7 @@ const too_many_sizes = "There are too many sizes to try them all, so others migh
 fn size_table(wiring: Wiring, sizing: Sizing) -> Table {
   var rows: List<Row> = [heading(["cable", "mm2", "verdict"])]
   for id, cable in wiring.plan.cables {
-    if not wiring.is_used(id) { continue }
+    if not wiring.fills[id].is_used() { continue }
     (said, is_flagged) = if sizing.is_too_thin(id) {
       ("TOO THIN", true)
     } else if wiring.needs_size_checked(id) {

@@ -107,15 +107,14 @@ fn choose_gauges(routed: Routed, currents: Currents, power: Power) -> (List<Gaug
   claim chooses_safely(routed.plan.cables, result.0, power)
 
   cables = routed.plan.cables
-  conductors = routed.fills.map(fill => fill.needs().count())
   open = List<Size>
     .filled_by(cables.size, id => id)
-    .filter(id => cables[id].gauge is none and conductors[id] > 0)
+    .filter(id => cables[id].gauge is none and routed.fills[id].is_used())
 
   curable = currents.fittings.filter(fitting => is_curable(cables, currents, fitting, power))
   job = Job {
     offered: offered_for(power.fuse),
-    strands: open.map(id => length_of(cables[id]) * conductors[id]),
+    strands: open.map(id => length_of(cables[id]) * routed.fills[id].needs().count()),
     limits: curable.map(fitting => limit_of(fitting, currents, cables, open, power)),
   }
 

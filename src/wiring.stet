@@ -111,19 +111,20 @@ pub fn Wiring.net_at(self, end: End) -> Net? {
   }
 }
 
-pub fn Wiring.is_used(self, cable: Size) -> Bool { @fills[cable].needs().count() > 0 }
-
 // A cable that has cores is already aboard, so a size that's worked out is only what it should be.
 pub fn Wiring.needs_size_checked(self, id: Size) -> Bool {
   cable = @plan.cables[id]
-  @plan.power is not none and @is_used(id) and cable.cores is not none and cable.gauge is none
+  @plan.power is not none
+    and @fills[id].is_used()
+    and cable.cores is not none
+    and cable.gauge is none
 }
 
 // The parts in each box. A cable that isn't used is left out.
 pub fn Wiring.parts_by_box(self) -> List<List<Part>> {
   var parts = List.filled(@plan.boxes.size, List<Part>())
   for id, cable in @plan.cables {
-    if not @is_used(id) { continue }
+    if not @fills[id].is_used() { continue }
     parts[cable.from].push(:cable(id))
     parts[cable.to].push(:cable(id))
   }
