@@ -4,9 +4,10 @@ import markup
 import unicode
 import ./circuit { Net, Pin }
 import ./colors { Insulation }
+import ./flags { is_missing, is_short, size_flag }
 import ./layout { PlacedJoint, PlacedPart, Wire, lay_out, pitch }
 import ./plan { BoxId }
-import ./report { device_name, is_missing, is_short, net_name }
+import ./report { device_name, net_name }
 import ./symbols { draw_symbol }
 import ./wiring { Device, End, Joint, Part, Side, Wiring }
 
@@ -75,7 +76,7 @@ fn print_on(wiring: Wiring, box: BoxId, part: Part) -> List<Text> {
         },
       ]
       if wiring.sizing is some(sizing) {
-        warning = if wiring.needs_size_checked(id) { "check: " } else { "" }
+        warning = if size_flag(wiring, id) == :not_given { "check: " } else { "" }
         lines.push("{warning}{sizing.gauges[id].label()} mm²")
       }
 
@@ -201,7 +202,7 @@ fn Painter.cable(self, id: Size, placed: PlacedPart) -> Html {
   lines = print_on(@wiring, @box, placed.part)
   first_y = placed.top + placed.height() / 2 + 4 - print_pitch * (lines.size - 1) / 2
   print = draw_print(lines, x + 12, first_y)
-  class = if is_short(@wiring.plan.cables[id], @wiring.fills[id]) { "cable short" } else { "cable" }
+  class = if is_short(@wiring, id) { "cable short" } else { "cable" }
   """
     <g class="{class}">
     <rect class="sheath" x="{x}" y="{placed.top}" width="{width}" height="{placed.height()}" rx="9"/>

@@ -3,6 +3,7 @@ import cli
 import io
 import system
 import ./design { design, has_distinct_return, is_faithful }
+import ./flags
 import ./plan { Plan }
 import ./reader
 import ./report
@@ -94,7 +95,7 @@ fn run(options: Options) {
   // It only succeeds if no cable lacks a core.
   claim if succeeds {
     any design(_) returned wiring {
-      every id in 0..wiring.plan.cables.size { not report.lacks_a_core(wiring, id) }
+      every id in 0..wiring.plan.cables.size { not flags.lacks_a_core(wiring, id) }
     }
   }
 

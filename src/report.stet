@@ -2,68 +2,15 @@
 import unicode
 import ./circuit { Net, Place }
 import ./design { has_distinct_return, is_faithful }
-import ./fill { Core, Fill, has_core, shortage }
+import ./fill { shortage }
+import ./flags {
+  cables_with, dim_lamps, is_missing, is_overloaded, is_short, is_too_dim, lacks_a_core,
+  short_cables, size_flag,
+}
 import ./losses { is_at_most_percent, percent_lost, volts_lost }
-import ./plan { Cable, Cores, Plan }
+import ./plan { Cores, Plan }
 import ./sizing { Sizing }
 import ./wiring { Device, End, OpenBox, Wiring }
-
-pub fn is_short(cable: Cable, fill: Fill) -> Bool {
-  cable.cores is some(cores) and fill.is_too_much_for(cores)
-}
-
-// Whether some wire has been given a core that this cable doesn't have.
-pub spec fn lacks_a_core(wiring: Wiring, id: Size) -> Bool {
-  any core: Core {
-    wiring.net_at(:core(id, core)) is not none and is_missing(wiring.plan, :core(id, core))
-  }
-}
-
-pub fn short_cables(wiring: Wiring) -> List<Text> {
-  spec cables = wiring.plan.cables
-  claim every id in 0..cables.size {
-    if lacks_a_core(wiring, id) { result.has(cables[id].name) }
-  }
-
-  claim every name in result {
-    any id in 0..cables.size { cables[id].name == name and lacks_a_core(wiring, id) }
-  }
-
-  var names = List<Text>()
-  for id, cable in wiring.plan.cables {
-    fill = wiring.fills[id]
-    if is_short(cable, fill) { names.push(cable.name) }
-  }
-
-  names
-}
-
-fn thin_cables(wiring: Wiring, sizing: Sizing) -> List<Text> {
-  var names = List<Text>()
-  for id, cable in wiring.plan.cables {
-    if wiring.fills[id].is_used() and sizing.is_too_thin(id) { names.push(cable.name) }
-  }
-
-  names
-}
-
-fn unsized_cables(wiring: Wiring) -> List<Text> {
-  var names = List<Text>()
-  for id, cable in wiring.plan.cables {
-    if wiring.needs_size_checked(id) { names.push(cable.name) }
-  }
-
-  names
-}
-
-fn dim_lamps(plan: Plan, sizing: Sizing) -> List<Text> {
-  var names = List<Text>()
-  for drop in sizing.drops {
-    if sizing.is_too_dim(drop) { names.push_unique(plan.lamps[drop.lamp].name) }
-  }
-
-  names
-}
 
 // Whether no cable is too thin, no fitting is too dim and the fuse isn't overloaded.
 pub spec fn meets_its_ratings(wiring: Wiring) -> Bool {
@@ -117,13 +64,13 @@ pub fn complaints(wiring: Wiring) -> List<Text> {
   }
 
   sizing = wiring.sizing else return found
-  thin = thin_cables(wiring, sizing)
+  thin = cables_with(wiring, :too_thin)
   if not thin.is_empty() { found.push("too thin for the fuse: {thin.join(", ")}") }
-  unsized = unsized_cables(wiring)
+  unsized = cables_with(wiring, :not_given)
   if not unsized.is_empty() { found.push("size not given for {unsized.join(", ")}") }
   dim = dim_lamps(wiring.plan, sizing)
   if not dim.is_empty() { found.push("too dim: {dim.join(", ")}") }
-  if sizing.is_overloaded() { found.push("the fuse is overloaded") }
+  if is_overloaded(sizing) { found.push("the fuse is overloaded") }
   found
 }
 
@@ -134,10 +81,11 @@ fn describe_shortage(missing: Cores) -> Text {
   "TOO FEW: lacks {parts.join(" and ")}"
 }
 
-fn verdict(cable: Cable, fill: Fill) -> Text {
+fn verdict(wiring: Wiring, id: Size) -> Text {
+  fill = wiring.fills[id]
   if not fill.is_used() { return "not used" }
-  cores = cable.cores else return "to be chosen"
-  if is_short(cable, fill) { return describe_shortage(shortage(fill.needs(), cores)) }
+  cores = wiring.plan.cables[id].cores else return "to be chosen"
+  if is_short(wiring, id) { return describe_shortage(shortage(fill.needs(), cores)) }
   doubled = if fill.has_second_return { ", return doubled" } else { "" }
   spare = cores.working - fill.takes().working
   if spare == 0 { "ok{doubled}" } else { "ok{doubled}, {spare} spare" }
@@ -175,9 +123,9 @@ pub fn cable_table(wiring: Wiring) -> Table {
       "{fill.needs().count()}",
       fill.needs().label(),
       cable.cores?.label() else "-",
-      verdict(cable, fill),
+      verdict(wiring, id),
     ]
-    rows.push(row(cells, is_short(cable, fill)))
+    rows.push(row(cells, is_short(wiring, id)))
   }
 
   Table {
@@ -194,15 +142,14 @@ fn size_table(wiring: Wiring, sizing: Sizing) -> Table {
   var rows: List<Row> = [heading(["cable", "mm2", "verdict"])]
   for id, cable in wiring.plan.cables {
     if not wiring.fills[id].is_used() { continue }
-    (said, is_flagged) = if sizing.is_too_thin(id) {
-      ("TOO THIN", true)
-    } else if wiring.needs_size_checked(id) {
-      ("CHECK: size not given", true)
-    } else {
-      (if cable.gauge is none { "chosen" } else { "ok" }, false)
+    flag = size_flag(wiring, id)
+    said = match flag {
+      some(:too_thin) => "TOO THIN"
+      some(:not_given) => "CHECK: size not given"
+      none => if cable.gauge is none { "chosen" } else { "ok" }
     }
 
-    rows.push(row([cable.name, sizing.gauges[id].label(), said], is_flagged))
+    rows.push(row([cable.name, sizing.gauges[id].label(), said], flag is not none))
   }
 
   Table {
@@ -221,7 +168,7 @@ fn with_two_decimals(hundredths: i128) -> Text {
 fn drop_table(plan: Plan, sizing: Sizing) -> Table {
   var rows: List<Row> = [heading(["lamp", "box", "volts", "percent", "verdict"])]
   for drop in sizing.drops {
-    is_dim = sizing.is_too_dim(drop)
+    is_dim = is_too_dim(sizing, drop)
     cells: List<Text> = [
       plan.lamps[drop.lamp].name,
       plan.boxes[drop.box],
@@ -236,9 +183,9 @@ fn drop_table(plan: Plan, sizing: Sizing) -> Table {
 }
 
 fn fuse_table(sizing: Sizing) -> Table {
-  said = if sizing.is_overloaded() { "OVERLOADED" } else { "ok" }
+  said = if is_overloaded(sizing) { "OVERLOADED" } else { "ok" }
   line = "load {with_two_decimals(sizing.amps())} A, fuse {sizing.power.fuse} A: {said}"
-  Table { title: "Fuse", alignments: [:left], rows: [row([line], sizing.is_overloaded())] }
+  Table { title: "Fuse", alignments: [:left], rows: [row([line], is_overloaded(sizing))] }
 }
 
 // A plan without power has none of these.
@@ -263,13 +210,6 @@ pub fn device_name(plan: Plan, device: Device) -> Text {
     :switch(place) => "switch {plan.lamps[place.lamp].switches[place.index].name}"
     :fitting(lamp, _) => "lamp {plan.lamps[lamp].name}"
   }
-}
-
-// Whether this is the end of a core that its cable doesn't have.
-pub fn is_missing(plan: Plan, end: End) -> Bool {
-  end is :core(cable, core)
-    and plan.cables[cable].cores is some(cores)
-    and not has_core(cores, core)
 }
 
 fn end_name(plan: Plan, end: End) -> Text {

@@ -1,16 +1,16 @@
 import ./boats
 import ./budget { Budget }
+import ./flags
 import ./model
 import ./plan { Meters }
 import ./reader
-import ./report
 import ./wiring { connect }
 
 fn needs(text: Str) -> List<Text> {
   route(reader.read(text)).fills.map(fill => fill.needs().label())
 }
 
-fn short_cables(routed: Routed) -> List<Text> { report.short_cables(connect(routed)) }
+fn short_cables(routed: Routed) -> List<Text> { flags.short_cables(connect(routed)) }
 
 const hall = """
   box panel ceiling door bed

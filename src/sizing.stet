@@ -16,20 +16,6 @@ pub data Sizing { power: Power, gauges: List<Gauge>, is_best: Bool, drops: List<
 // In hundredths of an amp, rounded up.
 pub fn Sizing.amps(self) -> Int { (100 * @load.units).ceil_div(@power.volts.units) }
 
-pub fn Sizing.is_overloaded(self) -> Bool {
-  claim result == (100 * @load.units > @power.fuse.units * @power.volts.units)
-
-  @amps() > @power.fuse.units
-}
-
-pub fn Sizing.is_too_thin(self, cable: Size) -> Bool { @gauges[cable].largest_fuse < @power.fuse }
-
-pub fn Sizing.is_too_dim(self, drop: Drop) -> Bool {
-  claim result == not is_at_most_percent(drop.loss, @power, @power.allowed_drop.units)
-
-  drop.loss > allowed_loss(@power)
-}
-
 fn thickest(cables: [Cable]) -> List<Gauge> { cables.map(cable => cable.gauge else :mm16) }
 
 // What a fitting asks of the open cables, which are those to be sized. Its loss with the thickest

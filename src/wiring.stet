@@ -111,15 +111,6 @@ pub fn Wiring.net_at(self, end: End) -> Net? {
   }
 }
 
-// A cable that has cores is already aboard, so a size that's worked out is only what it should be.
-pub fn Wiring.needs_size_checked(self, id: Size) -> Bool {
-  cable = @plan.cables[id]
-  @plan.power is not none
-    and @fills[id].is_used()
-    and cable.cores is not none
-    and cable.gauge is none
-}
-
 // The parts in each box. A cable that isn't used is left out.
 pub fn Wiring.parts_by_box(self) -> List<List<Part>> {
   var parts = List.filled(@plan.boxes.size, List<Part>())
