@@ -6,8 +6,8 @@ import ./circuit { Net, Pin }
 import ./colors { Insulation }
 import ./flags { is_missing, is_short, size_flag }
 import ./layout { PlacedJoint, PlacedPart, Wire, lay_out, pitch }
+import ./names { device_name, net_name }
 import ./plan { BoxId }
-import ./report { device_name, net_name }
 import ./symbols { draw_symbol }
 import ./wiring { Device, End, Joint, Part, Side, Wiring }
 

@@ -2,8 +2,9 @@
 import cli
 import io
 import system
+import ./complaints { complaints_of, meets_its_ratings, protects_cables_aboard }
 import ./design { design, has_distinct_return, is_faithful }
-import ./flags
+import ./flags { lacks_a_core }
 import ./plan { Plan }
 import ./reader
 import ./report
@@ -95,18 +96,18 @@ fn run(options: Options) {
   // It only succeeds if no cable lacks a core.
   claim if succeeds {
     any design(_) returned wiring {
-      every id in 0..wiring.plan.cables.size { not flags.lacks_a_core(wiring, id) }
+      every id in 0..wiring.plan.cables.size { not lacks_a_core(wiring, id) }
     }
   }
 
   // Nor does it with a cable that's too thin, a fitting that's too dim or an overloaded fuse.
   claim if succeeds {
-    any design(_) returned wiring { report.meets_its_ratings(wiring) }
+    any design(_) returned wiring { meets_its_ratings(wiring) }
   }
 
   // Nor with a cable aboard that the fuse isn't known to protect.
   claim if succeeds {
-    any design(_) returned wiring { report.protects_cables_aboard(wiring) }
+    any design(_) returned wiring { protects_cables_aboard(wiring) }
   }
 
   bytes = io.reader_or_stdin(options.plan.path()).read_all() catch e {
@@ -119,7 +120,7 @@ fn run(options: Options) {
     fail Problem { exit: :lost_output, message: "the list is incomplete: {e}" }
   }
 
-  complaints = report.complaints(wiring)
+  complaints = complaints_of(wiring)
   if not complaints.is_empty() {
     fail Problem { exit: :flagged, message: complaints.join("; ") }
   }

@@ -5,7 +5,7 @@ import unicode
 import ./box_drawing { Columns, draw_box, draw_wire, text_width }
 import ./colors { Role }
 import ./design { has_distinct_return, is_faithful }
-import ./report { Row, Table, cable_table, power_tables }
+import ./tables { Row, Table, cable_table, power_tables }
 import ./wiring { Wiring }
 
 const style: Html = embed "style.html"
