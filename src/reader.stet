@@ -90,8 +90,6 @@ fn Names.find(self, name: Str, line: Line) -> Size {
 type Declared<T> { names: Names, items: List<T> = [], line_numbers: List<Int> = [] }
 
 fn Declared.add(edit self, name: Str, take item: T, line: Line) {
-  from line
-
   @names.declare(name, line)
   @items.push(item)
   @line_numbers.push(line.number)
