@@ -1,6 +1,6 @@
 // What makes one wiring better than another.
 import ./fill { shortage }
-import ./plan { Cable, Cores }
+import ./plan { Cable, Cores, Plan }
 
 // Less is better, and each field only settles a tie in those before it. `wire` is in centimeters of
 // conductor, and `reordered` counts the lamps whose switches aren't chained as they were listed.
@@ -33,6 +33,10 @@ pub data Tariff { cores: Cores?, length: Size, is_earthed: Bool }
 
 pub fn Tariff.new(cable: Cable, is_earthed: Bool) -> Tariff {
   Tariff { cores: cable.cores, length: length_of(cable), is_earthed }
+}
+
+pub fn tariffs_of(plan: Plan) -> List<Tariff> {
+  plan.cables.map(cable => Tariff(cable, plan.supply.is_earthed))
 }
 
 // On an earthed supply, each cable that's used has a protective conductor too.

@@ -15,6 +15,9 @@ pub fn Bundle.nets(self) -> List<Net> {
   }
 }
 
+// A lamp, and an order of its switches.
+pub data Chain { lamp: Int, switches: List<Switch> }
+
 // A connection that a lamp needs between two boxes, which may be the same box.
 pub data Leg { lamp: Int, bundle: Bundle, from: BoxId, to: BoxId }
 

@@ -1,8 +1,9 @@
 // Searches all the wirings of a boat: each order of a lamp's switches, and each path for each leg.
 import graph
 import ./budget { Budget, OutOfBudget }
-import ./cost { Cost, Tariff }
-import ./legs { Bundle, Leg, Run, legs_of }
+import ./cost { Cost, Tariff, tariffs_of }
+import ./laying { Laying }
+import ./legs { Bundle, Chain, Leg, Run, legs_of }
 import ./orders { max_permuted_switches, permutations, tour }
 import ./plan { BoxId, Plan, Switch, network }
 import ./way_choice { Usage, Way, WayChoice, choose_ways }
@@ -40,9 +41,6 @@ fn Survey.trails_between(edit self, from: BoxId, to: BoxId) -> List<Trail> {
   if not @trails.has(from) { @trails[from] = @trails_from(from) }
   @trails[from][to]
 }
-
-// A lamp, and an order of its switches.
-data Chain { lamp: Int, switches: List<Switch> }
 
 // The legs that would meet a demand, each with all the paths that it could take.
 data Sketch { chain: Chain?, legs: List<(Leg, List<Trail>)> }
@@ -158,9 +156,6 @@ fn choose_fit_first(
   choose_ways(tariffs, ways, to_beat, budget)
 }
 
-// `plan` has each lamp's switches in their order from the feed, and `runs` has each of its legs.
-pub data Laying { plan: Plan, runs: List<Run> }
-
 // If the finding `is_best`, no wiring costs less than `better`, or than the given cost if that's
 // none. Otherwise there were too many to try.
 pub data Finding { better: Laying?, is_best: Bool }
@@ -170,17 +165,16 @@ pub fn find_better(plan: Plan, to_beat: Cost, budget: Budget) -> Finding {
   sketches = survey.demands() catch _ { return Finding { better: none, is_best: false } }
   demands = sketches.map(demand => demand.flat_map(sketch => sketch.options()))
   ways = demands.map(options => options.map(option => option.way(plan)))
-  tariffs = plan.cables.map(cable => Tariff(cable, plan.supply.is_earthed))
-  choice = choose_fit_first(tariffs, ways, to_beat, survey.budget)
+  choice = choose_fit_first(tariffs_of(plan), ways, to_beat, survey.budget)
   better = choice.ways.map(picks => {
-    var laying = Laying { plan, runs: [] }
+    var chained = plan, runs = List<Run>()
     for demand, pick in picks {
       option = demands[demand][pick]
-      if option.chain is some(chain) { laying.plan.lamps[chain.lamp].switches = chain.switches }
-      laying.runs.extend(option.runs)
+      if option.chain is some(chain) { chained.lamps[chain.lamp].switches = chain.switches }
+      runs.extend(option.runs)
     }
 
-    laying
+    Laying(chained, runs)
   })
 
   Finding { better, is_best: choice.is_best }
