@@ -1,7 +1,8 @@
+import random
 import ./boats
-import ./budget { Budget }
 import ./flags
 import ./model
+import ./orders { max_permuted_switches }
 import ./plan { Meters }
 import ./reader
 import ./wiring { connect }
