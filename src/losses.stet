@@ -2,22 +2,14 @@
 //
 // A loss is a whole number, so that it's exact: the sum over the cores of centimeters × hundredths
 // of a watt × Gauge.resistance × Conductor.halves.
-import ./fill { Fill }
 import ./gauge { Gauge }
-import ./legs { Bundle, Run }
-import ./plan { BoxId, Length, Plan, Power, Wattage }
-
-// A core of a cable. A pair of links counts as one, since current takes just one of the two. So
-// does a return that `is_doubled`, whose two cores share the current equally.
-pub data Conductor { cable: Size, length: Length, bundle: Bundle, is_doubled: Bool }
+import ./plan { Power }
+import ./tracing { Conductor, Fitting }
 
 // How many halves of the current pass through one core.
-fn Conductor.halves(self) -> Int {
-  if @is_doubled { 1 } else { 2 }
+fn halves(core: Conductor) -> Int {
+  if core.is_doubled { 1 } else { 2 }
 }
-
-// `way` has each core that the fitting's current passes through.
-pub data Fitting { lamp: Size, box: BoxId, watts: Wattage, way: List<Conductor> }
 
 // `watts` has what each core carries, in hundredths of a watt.
 pub type Currents { pub readonly fittings: List<Fitting>, watts: Map<Conductor, Int> }
@@ -119,7 +111,7 @@ pub fn Currents.new(take fittings: List<Fitting>) -> Currents {
 
 // What a core loses for each unit of its resistance.
 pub fn Currents.burden(self, core: Conductor) -> i128 {
-  i128(core.length.units) * @watts[core] * core.halves()
+  i128(core.length.units) * @watts[core] * halves(core)
 }
 
 // `gauges` has an item for each cable.
@@ -171,53 +163,4 @@ pub fn allowed_loss(power: Power) -> i128 {
   }
 
   seven_volts(power) * power.volts.units * power.allowed_drop.units / 7_000_000
-}
-
-// Each fitting of a plan that has power, in the plan's order.
-pub fn trace_fittings(plan: Plan, runs: [Run], fills: [Fill]) -> List<Fitting> {
-  if has_loop(plan, runs) {
-    panic("a current has two ways to go, so its drop isn't a sum")
-  }
-
-  runs_by_lamp = runs.group_by(run => run.leg.lamp)
-  var fittings = List<Fitting>()
-  for id, lamp in plan.lamps {
-    watts = lamp.watts else panic("with power, each lamp has watts")
-    for box in lamp.boxes {
-      var way = List<Conductor>()
-      for run in runs_by_lamp[id] {
-        if run.leg.bundle is :feed | :links(_, _) or run.leg.to == box {
-          way.extend(cores_of(plan, run, fills))
-        }
-      }
-
-      fittings.push(Fitting { lamp: id, box, watts, way })
-    }
-  }
-
-  fittings
-}
-
-fn cores_of(plan: Plan, run: Run, fills: [Fill]) -> List<Conductor> {
-  run.cables.map(cable => {
-    length = plan.cables[cable].length else panic("with power, each cable has a length")
-    is_doubled = run.leg.bundle == :supply_return and fills[cable].has_second_return
-    Conductor { cable, length, bundle: run.leg.bundle, is_doubled }
-  })
-}
-
-// Whether a bundle goes all the way around a ring. That would waste wire, so routing never does it.
-// A bundle is in one piece, so without a loop it enters one box more than it has cables.
-pub fn has_loop(plan: Plan, runs: [Run]) -> Bool {
-  var bundles = Set<Bundle>(), cables = Set<(Bundle, u32)>(), boxes = Set<(Bundle, BoxId)>()
-  for run in runs {
-    bundle = run.leg.bundle
-    for id in run.cables {
-      bundles.add(bundle)
-      cables.add((bundle, id))
-      boxes.extend([(bundle, plan.cables[id].from), (bundle, plan.cables[id].to)])
-    }
-  }
-
-  boxes.size != cables.size + bundles.size
 }

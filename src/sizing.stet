@@ -2,9 +2,10 @@
 import ./copper { Job, Limit }
 import ./cost { length_of }
 import ./gauge { Gauge, offered_for }
-import ./losses { Currents, Fitting, allowed_loss, is_at_most_percent, loss_with, trace_fittings }
+import ./losses { Currents, allowed_loss, is_at_most_percent, loss_with }
 import ./plan { BoxId, Cable, Power, Watts }
 import ./routing { Routed }
+import ./tracing { Fitting, trace_fittings }
 
 // What a lamp's fitting in one box loses, with every lamp on.
 pub data Drop { lamp: Size, box: BoxId, loss: i128 }
