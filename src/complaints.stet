@@ -1,6 +1,6 @@
 // What standard error says of the flags. A run succeeds only if there's nothing to say.
 import ./flags { cables_with, dim_lamps, is_overloaded, lacks_a_core, short_cables }
-import ./losses { is_at_most_percent }
+import ./loss_unit { is_at_most_percent }
 import ./wiring { Wiring }
 
 // Whether no cable is too thin, no fitting is too dim and the fuse isn't overloaded.

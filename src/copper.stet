@@ -4,9 +4,10 @@
 // Trimming the thickest sizes gives a good choice, and a branch and bound then tries to beat it.
 import ./budget { Budget }
 import ./gauge { Gauge }
+import ./loss_unit { resistance_of }
 
 // A fitting is within its limit if the sum of each cable's burden × its resistance is at most
-// `room`.
+// `room`. loss_unit.stet says what those count.
 pub data Limit { burdens: List<Int>, room: Int }
 
 // `offered` has the sizes from the thinnest up, and the thickest has to meet every limit. `strands`
@@ -24,7 +25,7 @@ fn Job.step_up_to(self, cable: Int, pick: Int) -> Step {
   Step {
     cable,
     copper: @strands[cable] * (thick.area - thin.area).units,
-    resistance: thin.resistance() - thick.resistance(),
+    resistance: resistance_of(thin) - resistance_of(thick),
   }
 }
 
@@ -32,7 +33,7 @@ fn Job.step_up_to(self, cable: Int, pick: Int) -> Step {
 fn Job.slacks(self, picks: [Int]) -> List<Int> {
   @limits.map(limit => {
     var slack = limit.room
-    for cable, burden in limit.burdens { slack -= burden * @offered[picks[cable]].resistance() }
+    for cable, burden in limit.burdens { slack -= burden * resistance_of(@offered[picks[cable]]) }
     slack
   })
 }
@@ -167,7 +168,7 @@ fn Search.explore(edit self, excesses: [Excess]) {
   for pick, gauge in @job.offered {
     @current.picks[cable] = pick
     @current.copper = before + @job.added_copper(cable, pick)
-    relief = @job.offered[0].resistance() - gauge.resistance()
+    relief = resistance_of(@job.offered[0]) - resistance_of(gauge)
     left = excesses.filter_map(excess => {
       loss = excess.loss - @job.limits[excess.limit].burdens[cable] * relief
       if loss > 0 { Excess { ..excess, loss } } else { none }

@@ -8,7 +8,7 @@ fn random_job(seed: u32, cables: Size, sizes: Size) -> Job {
   offered = copy Gauge.all[first..first + sizes]
   limits = List.filled_by(rng.below(6), _ => {
     burdens = List.filled_by(cables, _ => rng.below(3))
-    room = burdens.sum(burden => burden * offered[rng.below(sizes)].resistance())
+    room = burdens.sum(burden => burden * resistance_of(offered[rng.below(sizes)]))
     Limit { burdens, room }
   })
 

@@ -1,6 +1,6 @@
 // Decides what's flagged. The list, the drawing and standard error all go by these answers.
 import ./fill { Core, has_core }
-import ./losses { allowed_loss, is_at_most_percent }
+import ./loss_unit { allowed_loss, is_at_most_percent }
 import ./plan { Plan }
 import ./sizing { Drop, Sizing }
 import ./wiring { End, Wiring }

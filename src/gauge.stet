@@ -17,13 +17,6 @@ pub table Gauge | area: SquareMillimeters | largest_fuse: Amps {
 
 pub fn Gauge.label(self) -> Text { @area.text().without_trailing_zeros() }
 
-// 240 ÷ the area, which is a whole number for each size.
-pub fn Gauge.resistance(self) -> Int {
-  claim result * @area.units == 24_000
-
-  24_000 / @area.units
-}
-
 pub fn Gauge.parse(word: Str) -> Gauge? {
   area = try SquareMillimeters.read(word)
   Gauge.all.first_where(gauge => gauge.area == area)

@@ -1,15 +1,8 @@
-// The voltage that each fitting loses on its current's way, with every lamp on.
-//
-// A loss is a whole number, so that it's exact: the sum over the cores of centimeters × hundredths
-// of a watt × Gauge.resistance × Conductor.halves.
+// The voltage that each fitting loses on its current's way, with every lamp on. It's the sum of
+// what each core loses, in the unit of loss_unit.stet.
 import ./gauge { Gauge }
-import ./plan { Power }
+import ./loss_unit { burden_of, resistance_of }
 import ./tracing { Conductor, Fitting }
-
-// How many halves of the current pass through one core.
-fn halves(core: Conductor) -> Int {
-  if core.is_doubled { 1 } else { 2 }
-}
 
 // `watts` has what each core carries, in hundredths of a watt.
 pub type Currents { pub readonly fittings: List<Fitting>, watts: Map<Conductor, Int> }
@@ -30,7 +23,7 @@ pub spec fn watts_through(fittings: [Fitting], off: [Size], core: Conductor) -> 
 
 pub spec fn core_loss(fittings: [Fitting], off: [Size], gauges: [Gauge], core: Conductor) -> Int {
   gauge = gauges.get(core.cable) else return 0
-  half = core.length.units * watts_through(fittings, off, core) * gauge.resistance()
+  half = core.length.units * watts_through(fittings, off, core) * resistance_of(gauge)
   if core.is_doubled { half } else { 2 * half }
 }
 
@@ -111,7 +104,7 @@ pub fn Currents.new(take fittings: List<Fitting>) -> Currents {
 
 // What a core loses for each unit of its resistance.
 pub fn Currents.burden(self, core: Conductor) -> i128 {
-  i128(core.length.units) * @watts[core] * halves(core)
+  burden_of(core.length, @watts[core], core.is_doubled)
 }
 
 // `gauges` has an item for each cable.
@@ -119,48 +112,6 @@ pub fn Currents.loss(self, fitting: Fitting, gauges: [Gauge]) -> i128 {
   claim result == loss_with(@fittings, [], gauges, fitting)
 
   var total = i128(0)
-  for core in fitting.way { total += @burden(core) * gauges[core.cable].resistance() }
+  for core in fitting.way { total += @burden(core) * resistance_of(gauges[core.cable]) }
   total
-}
-
-// The volts that are lost are 0.0175 × loss ÷ (48,000 × the supply's hundredths of a volt).
-pub spec fn is_at_most_volts(loss: Int, power: Power, hundredths: Int) -> Bool {
-  175 * loss * 100 <= hundredths * 10_000 * 48_000 * power.volts.units
-}
-
-pub spec fn is_at_most_percent(loss: Int, power: Power, hundredths: Int) -> Bool {
-  175 * loss * 1_000_000 <= hundredths * 10_000 * 48_000 * power.volts.units * power.volts.units
-}
-
-// The loss that's one volt, which is 48,000 ÷ 0.0175 for each hundredth of a volt of the supply.
-// It's multiplied by 7 to keep it whole.
-fn seven_volts(power: Power) -> i128 { 19_200_000 * i128(power.volts.units) }
-
-fn divide_up(dividend: i128, divisor: i128) -> i128 { (dividend + divisor - 1) / divisor }
-
-// In hundredths of a volt, rounded up.
-pub fn volts_lost(loss: i128, power: Power) -> i128 {
-  require loss >= 0
-
-  claim is_at_most_volts(loss, power, result) and not is_at_most_volts(loss, power, result - 1)
-
-  divide_up(700 * loss, seven_volts(power))
-}
-
-// In hundredths of a percent, rounded up.
-pub fn percent_lost(loss: i128, power: Power) -> i128 {
-  require loss >= 0
-
-  claim is_at_most_percent(loss, power, result) and not is_at_most_percent(loss, power, result - 1)
-
-  divide_up(7_000_000 * loss, seven_volts(power) * power.volts.units)
-}
-
-// The largest loss that's within the limit.
-pub fn allowed_loss(power: Power) -> i128 {
-  claim every loss: i128 {
-    (loss <= result) == is_at_most_percent(loss, power, power.allowed_drop.units)
-  }
-
-  seven_volts(power) * power.volts.units * power.allowed_drop.units / 7_000_000
 }

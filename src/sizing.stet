@@ -2,7 +2,8 @@
 import ./copper { Job, Limit }
 import ./cost { length_of }
 import ./gauge { Gauge, offered_for }
-import ./losses { Currents, allowed_loss, is_at_most_percent, loss_with }
+import ./loss_unit { allowed_loss, is_at_most_percent, resistance_of }
+import ./losses { Currents, loss_with }
 import ./plan { BoxId, Cable, Power, Watts }
 import ./routing { Routed }
 import ./tracing { Fitting, trace_fittings }
@@ -32,7 +33,7 @@ fn limit_of(
   for core in fitting.way {
     burden = Int(currents.burden(core))
     burdens[core.cable] += burden
-    if cables[core.cable].gauge is some(given) { room -= burden * given.resistance() }
+    if cables[core.cable].gauge is some(given) { room -= burden * resistance_of(given) }
   }
 
   // With nothing doubled, a loss is even. An odd unit of room would only sway the search's ties.

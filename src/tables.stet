@@ -2,7 +2,7 @@
 import unicode
 import ./fill { shortage }
 import ./flags { is_overloaded, is_short, is_too_dim, size_flag }
-import ./losses { percent_lost, volts_lost }
+import ./loss_unit { percent_lost, volts_lost }
 import ./plan { Cores, Plan }
 import ./sizing { Sizing }
 import ./wiring { Wiring }
