@@ -36,9 +36,15 @@ fn limit_of(
     if cables[core.cable].gauge is some(given) { room -= burden * resistance_of(given) }
   }
 
-  // With nothing doubled, a loss is even. An odd unit of room would only sway the search's ties.
-  if not fitting.way.any(core => core.is_doubled) { room -= room % 2 }
-  Limit { burdens: open.map(id => burdens[id]), room }
+  Limit { burdens: open.map(id => burdens[id]), room: usable_room(room, fitting) }
+}
+
+// A core that isn't doubled carries both halves of its current, so its loss is even. If that goes
+// for a fitting's whole way, no sizes can use an odd last unit of its room, and so the same sizes
+// fit without it. But the search ranks its steps by the share of the room that they take, and it
+// should go by room that can be used. That can decide the sizes when the search is cut short.
+fn usable_room(room: Int, fitting: Fitting) -> Int {
+  if fitting.way.any(core => core.is_doubled) { room } else { room - room % 2 }
 }
 
 pub spec fn keeps_given_sizes(cables: [Cable], gauges: [Gauge]) -> Bool {

@@ -326,9 +326,9 @@ test "the list and the drawing say so if there were too many sizes to try" with 
   })
 }
 
-// This search is cut short, so its answer depends on how ties fall. These are the sizes that were
-// chosen before a return could be doubled.
-test "with nothing doubled, counting in halves changes no chosen size" with scenarios {
+// The lamp is allowed an odd loss, but any sizes give it an even one (see `usable_room`). The
+// search is cut short, and would end with other sizes if it counted on that last unit.
+test "room that no sizes could use doesn't sway a search that's cut short" with scenarios {
   set_time_limit(120s)
   lengths = [2, 1, 2, 2, 2, 1, 1, 3, 1, 1, 2, 1, 1, 3, 1, 2, 3, 1, 1, 2, 3, 3, 3, 1, 3, 3]
   plan = far_lamp(lengths, "24 fuse 10 drop 4", watts: 25)
