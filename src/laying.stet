@@ -20,8 +20,9 @@ fn Load.price(self, tariff: Tariff, bundle: Bundle, width: Size) -> u32 {
 }
 
 fn Load.add(edit self, bundle: Bundle) {
-  if not @runs.has(bundle) { @working += bundle.nets().size }
-  @runs.increment(bundle)
+  edit count = @runs.get_or_insert(bundle, 0)
+  count += 1
+  if count == 1 { @working += bundle.nets().size }
 }
 
 fn Load.remove(edit self, bundle: Bundle) {
@@ -82,8 +83,11 @@ fn unlaid(take plan: Plan) -> Laying {
 
 // Adds a leg to what has been laid, by the way that's cheapest at these tariffs.
 fn Laying.lay_cheapest(edit self, leg: Leg, tariffs: [Tariff]) -> Run {
+  require tariffs.size == @loads.size
+
   width = leg.bundle.nets().size
-  prices = List.filled_by(@loads.size, id => @loads[id].price(tariffs[id], leg.bundle, width))
+  var prices = List.filled(@loads.size, u32(0))
+  for id, load in @loads { prices[id] = load.price(tariffs[id], leg.bundle, width) }
   path = @network.shortest_path(leg.from, leg.to, prices)
     else panic("the reader refuses a box that the supply can't reach")
   run = Run { leg, cables: path.edges }
@@ -130,6 +134,8 @@ pub fn Laying.fills(self) -> List<Fill> {
 }
 
 fn Laying.cost_at(self, tariffs: [Tariff]) -> Cost {
+  require tariffs.size == @loads.size
+
   var total = Cost {}
   for id, load in @loads { total = total.plus(tariffs[id].cost(load.working)) }
   total
