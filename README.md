@@ -1,14 +1,78 @@
 # Houseboat lighting connections
 
-`houseboat` works out the conductors between a boat's lamps, switches and junction boxes. It lists
-what each cable needs and what goes to each terminal, and draws each box opened up, as an SVG. If
-you give it the supply's power, it also works out each lamp's voltage drop and sizes the cables.
+`houseboat` is for an electrician who is wiring a boat's lights. You write a plan that says where
+the boxes, cables, switches and lamps are, and which switches should work each lamp. The command
+lists how many conductors each cable needs and what goes to each terminal, and draws each box opened
+up, as an SVG. If you give it the supply's power, it also works out each lamp's voltage drop and
+sizes the cables.
+
+## A first boat
+This plan is examples/cabin.plan. It has a ceiling lamp that's worked from the door and from the
+bed. `cores 2+E` means that a cable has two cores and a protective one.
+
+    box panel ceiling door bed
+    supply in panel
+    color switched red
+
+    cable A from panel   to ceiling cores 2+E length 4.5
+    cable B from ceiling to door    cores 3+E
+    cable C from ceiling to bed     # not bought yet
+
+    switch entry   in door
+    switch bedside in bed
+    lamp cabin in ceiling by entry bedside
+
+Build the command and run it, from the top of this project:
 
     stet build -o tmp/houseboat
-    tmp/houseboat examples/kingfisher.plan --svg tmp/kingfisher.svg
+    tmp/houseboat examples/cabin.plan --svg tmp/cabin.svg
 
-The plan `-` is read from standard input. That example has one cable that's too small, so the list
-begins:
+It saves the drawing as tmp/cabin.svg, which a browser can open, and prints this list:
+
+    Cables
+      cable  from     to       conductors  needs  has  verdict
+      A      panel    ceiling           3  2+E    2+E  ok
+      B      ceiling  door              4  3+E    3+E  ok
+      C      ceiling  bed               4  3+E    -    to be chosen
+
+    Lamps
+      cabin  feed > entry (two-way) > bedside (two-way) > lamp in ceiling
+
+    Box panel
+      direct  feed        brown         A:1, supply:L
+      direct  return      blue          A:2, supply:N
+      direct  protective  green/yellow  A:E, supply:E
+
+    Box ceiling
+      direct  cabin switched  red           C:1, lamp cabin:L
+      direct  return          blue          A:2, lamp cabin:N
+      X1      protective      green/yellow  A:E, B:E, C:E, lamp cabin:E
+      X2      feed            brown         A:1, B:1
+      X3      cabin link 1b   gray          B:3, C:3
+      X4      cabin link 1a   black         B:2, C:2
+
+    Box door
+      direct  cabin link 1a  black         B:2, switch entry:L1
+      direct  feed           brown         B:1, switch entry:C
+      direct  cabin link 1b  gray          B:3, switch entry:L2
+      direct  protective     green/yellow  B:E, switch entry:E
+
+    Box bed
+      direct  cabin link 1b   gray          C:3, switch bedside:L1
+      direct  cabin switched  red           C:1, switch bedside:C
+      direct  cabin link 1a   black         C:2, switch bedside:L2
+      direct  protective      green/yellow  C:E, switch bedside:E
+
+`Cables` compares what each cable needs with what it has. A and B will do, and for C you should buy
+a 3+E. `Lamps` gives each lamp's switches in order from the feed, and the kind of each.
+
+Each line of a box is one connection, with the wire's job, its color and the ends to join. `B:3` is
+core 3 of cable B, and `switch entry:L2` is that switch's terminal L2. `X1` is a connector, and
+`direct` is a wire that goes straight to a terminal. So in the ceiling box, core 1 of C goes
+straight to the lamp's L, and connector X2 passes the feed from core 1 of A on to core 1 of B.
+
+A cable with too few conductors is flagged. The larger boat in examples/kingfisher.plan has one, so
+its list begins:
 
     Cables
       cable  from     to           conductors  needs  has  verdict
@@ -20,13 +84,14 @@ begins:
       C6     passage  cabin                 4  3+E    2+E  TOO FEW: lacks 1 core
       C7     cabin    bedside               4  3+E    -    to be chosen
 
-Then come each lamp's switches in order from the feed, and each box's connections. There `X1` is a
-connector, `direct` is a wire that goes straight to a terminal, and `C2:3` is core 3 of cable C2.
+The boxes then mark each core that it lacks as `(MISSING)`, standard error says
+`too few conductors in C6`, and the command exits with 1.
 
-A lamp's switches form a chain, with a pair of links that run together from each to the next. No
-other circuit is tried, though one can sometimes save a core. Among the orders of the switches and
-the ways along the cables, the command chooses the wiring that lacks the fewest conductors, and of
-those the one with the least wire. A lamp's switches stay as you listed them if no order is better.
+## Before you wire from it
+**The command doesn't choose a fuse, or check wiring regulations.**
+
+**Makers label their switches differently,** so go by the contacts in the drawing. A solid contact
+is closed as the switch is drawn, and a dashed one closes when it's flipped.
 
 **In a crowded box, the drawn wires can hide each other.** Go by the list there.
 
@@ -35,37 +100,9 @@ a lamp's current may go out by one cable and come back by another. The magnetic 
 then don't cancel, which can turn a compass or, with AC, heat the steel between them. The list
 doesn't point this out. A plan with no ring and no such pair of cables avoids it.
 
-If a boat has too many wirings to try them all, a line below the table of cables says so. The wiring
-still works, but another might take less. That's rare on a boat of 30 boxes with no rings in its
-routes. It's likely with several rings, with a ring and tight cables or long chains of switches, or
-with well over a hundred boxes. Before it flags a cable on such a boat, the command tries many
-random changes. Those seldom miss a fit on a small boat, but sometimes do on one of 30 boxes with no
-cores to spare. So if a cable is still `TOO FEW`, standard error adds `another wiring might fit`.
-
-If FILE is a regular file that isn't empty, `--svg FILE` replaces it only if the name as you give it
-ends in `.svg`, in capitals or not. Otherwise the command exits with 2, prints no list and leaves
-the file as it was. A new or empty file of any name, a pipe and a device can be written. Whatever
-its name, the drawing never replaces the file that the plan is read from, even as `- < FILE`, or the
-one that the list is redirected to. But a piped plan that's itself named `.svg` isn't protected, as
-in `cat boat.svg | houseboat - --svg boat.svg`, and nor is another plan that you reach by such a
-name.
-
-It exits with 1 if it flags a cable, a lamp or the fuse (the list and drawing are still made), with
-2 for a mistake in the plan or the command, and with 3 if it couldn't write its output (or 141 if a
-pipe's reader went away).
+[How sure it is](#how-sure-it-is) says what's proved and what's only tested.
 
 ## Writing a plan
-
-    box panel ceiling door bed
-    supply in panel
-    color switched red/white
-    cable A from panel to ceiling cores 2+E length 4.5
-    cable B from ceiling to door cores 3+E
-    cable C from ceiling to bed  # not bought yet
-    switch entry in door
-    switch bedside in bed
-    lamp cabin in ceiling by entry bedside
-
 Lines may come in any order, and a name is one word. A line's first `#` begins a comment if it's at
 the start of the line or after white space, so `berth #1` is the name `berth` and then a comment.
 Straight after anything else, as in `berth#1` or `2+E#note`, it's a mistake, and the plan is
@@ -73,15 +110,15 @@ refused. Inside a comment, `#` is free.
 
 | Line | Meaning |
 |-|-|
-| `box NAME...` | Junction, switch and lamp boxes. |
-| `supply in BOX [unearthed]` | `unearthed` is for a supply with no protective conductor, such as a battery. |
-| `cable NAME from BOX to BOX [cores N+E] [length METERS] [size MM2]` | A cable route, with any name but `supply`. `3+E` is three cores and a protective one, and `3` has no protective one. Leave `cores` out to be told what to buy. `size` needs `power`, and is for all its cores. |
-| `switch NAME in BOX` | The command chooses its kind: one-way, two-way or intermediate. |
-| `lamp NAME in BOX... by SWITCH...` | A lamp, with a fitting in each box, and the switches that work it. |
-| `power VOLTS fuse AMPS [drop PERCENT]` | Once at most. The allowed drop is 3% unless you give it. Each cable then needs a length, and each lamp its watts. |
-| `watts LAMP WATTS` | What each of the lamp's fittings takes. It needs `power`. |
-| `double return` | Once at most. An idle core becomes a second return, as [below](#doubling-the-return). It doesn't need `power`. |
-| `color ROLE COLOR` | The roles, and their colors if you don't say, are `feed` brown, `return` blue, `switched` orange, `link-a` black, `link-b` gray and `protective` green/yellow. |
+| `box NAME...` | It names the junction, switch and lamp boxes. |
+| `supply in BOX [unearthed]` | It says where the supply comes in. `unearthed` is for a supply with no protective conductor, such as a battery. |
+| `cable NAME from BOX to BOX [cores N+E] [length METERS] [size MM2]` | It gives a cable's route, under any name but `supply`. `3+E` is three cores and a protective one, and `3` has no protective one. Leave `cores` out to be told what to buy. `size` needs `power`, and is for all its cores. |
+| `switch NAME in BOX` | It mounts a switch. The command chooses its kind: one-way, two-way or intermediate. |
+| `lamp NAME in BOX... by SWITCH...` | It mounts a lamp, with a fitting in each box, and names the switches that work it. |
+| `power VOLTS fuse AMPS [drop PERCENT]` | It asks for drops and sizes, and may come only once. The allowed drop is 3% unless you give it. Each cable then needs a length, and each lamp its watts. |
+| `watts LAMP WATTS` | It says what each of the lamp's fittings takes. It needs `power`. |
+| `double return` | It makes an idle core a second return, as [below](#doubling-the-return). It may come only once, and doesn't need `power`. |
+| `color ROLE COLOR` | It sets a wire's color. The roles, and their colors if you don't say, are `feed` brown, `return` blue, `switched` orange, `link-a` black, `link-b` gray and `protective` green/yellow. |
 
 Meters, volts and watts are from 0.01 to 10,000, with at most two decimals. A fuse is at most 54,
 and a drop at most 100.
@@ -95,10 +132,6 @@ count too.
 - Only `protective` can be plain green or green/yellow, and no other role can have its color. That
   goes for every role on any boat, even with an unearthed supply. Plain yellow and other stripes are
   fine.
-
-Makers label their switches differently, so go by the contacts in the drawing. A solid contact is
-closed as the switch is drawn, and a dashed one closes when it's flipped. The command doesn't choose
-a fuse, or check wiring regulations.
 
 ## Voltage drop and sizes
 examples/dabchick.plan is a 12 V boat:
@@ -202,15 +235,45 @@ The two cores share the current equally, so the return loses half as much in tha
 are chosen by these lower drops. The second return doesn't count as copper, and doesn't change what
 fuse a size takes. Routing, the order of switches and the other cores' numbers stay as they are.
 
-## How sure it is
-**Checked on every run:** a wiring is inspected, and the command stops if it fails. It has to have
-the plan's own lamps and switches, a wire on each of their terminals, just the connections that the
-circuit calls for, and no loose end. A second return has to be joined to the first at both ends of
-its cable. With `power`, it also stops if a current has two ways to go, other than the two cores of
-a doubled return, or if the chosen sizes leave a fitting dim that any others would cure. That every
-plan gets a wiring and sizes that pass is only tested.
+## How it chooses a wiring
+A lamp's switches form a chain, with a pair of links that run together from each to the next. No
+other circuit is tried, though one can sometimes save a core. Among the orders of the switches and
+the ways along the cables, the command chooses the wiring that lacks the fewest conductors, and of
+those the one with the least wire. A lamp's switches stay as you listed them if no order is better.
 
-**Proved,** for any number of lamps and switches:
+If a boat has too many wirings to try them all, a line below the table of cables says so. The wiring
+still works, but another might take less. That's rare on a boat of 30 boxes with no rings in its
+routes. It's likely with several rings, with a ring and tight cables or long chains of switches, or
+with well over a hundred boxes. Before it flags a cable on such a boat, the command tries many
+random changes. Those seldom miss a fit on a small boat, but sometimes do on one of 30 boxes with no
+cores to spare. So if a cable is still `TOO FEW`, standard error adds `another wiring might fit`.
+
+## Files and exit codes
+The plan `-` is read from standard input.
+
+If FILE is a regular file that isn't empty, `--svg FILE` replaces it only if the name as you give it
+ends in `.svg`, in capitals or not. Otherwise the command exits with 2, prints no list and leaves
+the file as it was. A new or empty file of any name, a pipe and a device can be written. Whatever
+its name, the drawing never replaces the file that the plan is read from, even as `- < FILE`, or the
+one that the list is redirected to. But a piped plan that's itself named `.svg` isn't protected, as
+in `cat boat.svg | houseboat - --svg boat.svg`, and nor is another plan that you reach by such a
+name.
+
+The command exits with 1 if it flags a cable, a lamp or the fuse, and the list and drawing are still
+made. It exits with 2 for a mistake in the plan or the command, and with 3 if it couldn't write its
+output, or 141 if a pipe's reader went away.
+
+## How sure it is
+### Checked on every run
+Each wiring is inspected, and the command stops if it fails. It has to have the plan's own lamps and
+switches, a wire on each of their terminals, just the connections that the circuit calls for, and no
+loose end. A second return has to be joined to the first at both ends of its cable. With `power`, it
+also stops if a current has two ways to go, other than the two cores of a doubled return, or if the
+chosen sizes leave a fitting dim that any others would cure. That every plan gets a wiring and sizes
+that pass is only tested.
+
+### Proved
+`stet prove` proves these rules, for any number of lamps and switches.
 - *The circuit.* The list and the drawing are both made from the wiring that passed inspection. In
   that wiring:
   - Flipping a switch changes each fitting of its lamp and no other, however the other switches
@@ -244,7 +307,8 @@ No proof covers reading your plan, or turning the answers into text and a pictur
 the circuit suppose that a flagged cable gets its missing cores, and that your switches have the
 contacts in `has_contact` (src/circuit.stet).
 
-**Only tested:**
+### Only tested
+`stet test --scripts` tries the rest on examples and random boats.
 - *Reading the plan, putting each device and cable in its boxes, and the printed list.* A simulated
   electrician wires random boats from just the plan's text and the list, with his own table of
   contacts. He checks each flag, color and label, which returns are doubled and the exit code, and
@@ -268,6 +332,7 @@ contacts in `has_contact` (src/circuit.stet).
 - *Sorting the wires.* It doesn't try everything, but finds the fewest crossings for each small box
   in the tests.
 
+## How long it takes
 A boat of 30 boxes takes about 0.1 s, or 0.2 s with rings and tight cables. Long chains of switches
 and cables that are too small make that 1.5 s, and up to half a minute for 120 to 300 boxes. The
 random changes add up to about half a second. Sizing adds as much for 30 boxes, and 13 s for 300

@@ -136,9 +136,25 @@ test "a boat that's wired from the printed list works as planned" (seed: u32) wi
   with_tool(() => bench.wire_and_try(plan, run_command("-", input: plan)))
 }
 
+const readme: Str = embed "../../README.md"
+const cabin: Str = embed "../../examples/cabin.plan"
+
+fn as_code_block(text: Str) -> Text {
+  lines = text.lines().map(line => if line.is_empty() { "" } else { "    {line}" })
+  "\n\n{lines.join("\n")}\n\n"
+}
+
+test "the README's first example gives the list that's shown there, and works" with scenarios {
+  with_tool(() => {
+    ran = run_command("-", input: cabin)
+    expect readme.contains(as_code_block(cabin)) and readme.contains(as_code_block(ran.stdout))
+    bench.wire_and_try(cabin, ran)
+  })
+}
+
 const kingfisher: Str = embed "../../examples/kingfisher.plan"
 
-test "the example works when it's wired from the printed list" with scenarios {
+test "the larger example works when it's wired from the printed list" with scenarios {
   with_tool(() => bench.wire_and_try(kingfisher, run_command("-", input: kingfisher)))
 }
 
