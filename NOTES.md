@@ -31,9 +31,9 @@ None.
 The plan
 - A plan has one supply and at least one lamp. It's refused if a switch works no lamp or two, or if
   no cables lead from the supply to a lamp or a switch.
-- Of several mistakes, only the first that's found is reported. After the form of each line, the
-  order is boxes, power, cables, supply, colors, switches, lamps, watts and `double return`. A live
-  wire in the return's color comes last.
+- Of several mistakes, only the first that's found is reported. Stray characters and unknown
+  keywords come first, and then boxes, power, cables, supply, colors, switches, lamps, watts and
+  `double return`. A live wire in the return's color comes last.
 - A refused color is reported at its role's `color` line, or else at that of the return or the
   protective conductor that it clashes with.
 - Names are case-sensitive. Boxes, cables, switches and lamps each have their own, so a lamp may
@@ -62,7 +62,8 @@ The list, the drawing and standard error
 - The same plan always gives the same list and drawing.
 - A cable that isn't needed is listed as "not used", and isn't drawn in its boxes. Nor are spare
   cores.
-- A short cable is drawn with all that it needs, and its highest-numbered cores are the missing ones.
+- A short cable is drawn with all that it needs, and its highest-numbered cores are the missing
+  ones.
 - Drops are listed in the order of the `lamp` lines, and of the boxes on each.
 - Standard error has one line for all the flags, and names a dim lamp once, however many of its
   fittings are dim.

@@ -84,7 +84,7 @@ its list begins:
       C6     passage  cabin                 4  3+E    2+E  TOO FEW: lacks 1 core
       C7     cabin    bedside               4  3+E    -    to be chosen
 
-The boxes then mark each core that it lacks as `(MISSING)`, standard error says
+The boxes then mark each core that C6 lacks as `(MISSING)`, standard error says
 `too few conductors in C6`, and the command exits with 1.
 
 ## Before you wire from it
@@ -308,7 +308,7 @@ the circuit suppose that a flagged cable gets its missing cores, and that your s
 contacts in `has_contact` (src/circuit.stet).
 
 ### Only tested
-`stet test --scripts` tries the rest on examples and random boats.
+`stet test --scripts` runs these checks, on examples and on random boats.
 - *Reading the plan, putting each device and cable in its boxes, and the printed list.* A simulated
   electrician wires random boats from just the plan's text and the list, with his own table of
   contacts. He checks each flag, color and label, which returns are doubled and the exit code, and

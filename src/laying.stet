@@ -113,7 +113,7 @@ pub fn lay_at_random(take plan: Plan, edit rng: random.Rng) -> Laying {
   laying
 }
 
-// The same cables with made-up lengths, so that ways that are really long get tried too.
+// The same cables with made-up lengths, so that the longer ways get tried too.
 pub fn Laying.random_tariffs(self, edit rng: random.Rng) -> List<Tariff> {
   @tariffs.map(tariff => Tariff { ..tariff, length: rng.between(1, 1000) })
 }
@@ -151,8 +151,8 @@ pub fn Laying.cost_against(self, listed: Plan) -> Cost {
 }
 
 // Takes up the runs at `positions`, and lays `legs` in turn in their place. If those are the legs
-// of another order of a lamp's switches, that's its `chain`. The change may add less than `slack`
-// to the cost, and is otherwise only made if it lowers it.
+// of another order of a lamp's switches, that's its `chain`. It's worth making if the new cost is
+// less than the old cost plus its `slack`.
 pub data Change {
   positions: List<Int>,
   legs: List<Leg>,
